@@ -1,0 +1,143 @@
+// Reads the nested list that describes a process. README.md has the format.
+import unicode
+import ./arrows { Arrow, Role }
+
+// A position in `Outline.activities`.
+pub type ActivityId = Size
+
+pub const top: ActivityId = 0
+
+pub data Activity {
+  title: Text,
+  line: Int,
+  arrows: Set<Arrow> = Set(),
+  steps: List<ActivityId> = [],
+}
+
+pub data Outline { activities: List<Activity> }
+
+pub table Problem | message: Str {
+  no_activity     | "there's no activity: begin with a line such as \"- Make the device\""
+  second_top      | "there's already a top activity: indent this one below it"
+  no_owner        | "these arrows have to be indented below their activity"
+  uneven_indent   | "this activity doesn't line up with the steps before it"
+  tab_indent      | "indent with plain spaces, and not with tabs"
+  unknown_line    | "expected \"- Activity\", \"input:\", \"rule:\", \"output:\" or \"equipment:\""
+  empty_name      | "a name is missing"
+  bad_quotes      | "a quoted name needs a closing quote, and then a comma or the end of the line"
+  control_char    | "the line has a control character"
+}
+
+pub data Mistake { line: Int, problem: Problem }
+
+// An activity that later lines can still add to.
+data OpenActivity { id: ActivityId, indent: Int, step_indent: Int? = none }
+
+type Reader {
+  line: Int = 1,
+  activities: List<Activity> = [],
+  open: List<OpenActivity> = [],       // From the top activity down to the latest one.
+  spellings: Map<Text, Text> = Map(),  // The first spelling of each name, by its key.
+}
+
+pub fn parse(source: Str) -> Outline {
+  var reader = Reader {}
+  for index, line in source.trim_prefix("\u{feff}").lines() {
+    reader.line = index + 1
+    reader.read_line(line)
+  }
+
+  if reader.activities.is_empty() { fail reader.mistake(:no_activity) }
+  Outline { activities: reader.activities }
+}
+
+fn Reader.mistake(self, problem: Problem) -> Mistake { Mistake { line: @line, problem } }
+
+fn Reader.read_line(edit self, line: Str) {
+  content = unicode.trim(line)
+  if content.is_empty() or content.starts_with("#") { return }
+  if content.chars.any(c => c != '\t' and c.is_unsafe_to_print()) { fail @mistake(:control_char) }
+
+  indent = line.skip(0, " ")
+  if not line[indent..].starts_with(content) { fail @mistake(:tab_indent) }
+
+  bulleted = without_bullet(content)
+  (heading, listed) = (bulleted else content).cut(':')
+  if listed is some(names) and role_named(heading) is some(role) {
+    @add_arrows(indent, role, names)
+  } else if bulleted is some(title) {
+    @add_activity(indent, title)
+  } else {
+    fail @mistake(:unknown_line)
+  }
+}
+
+fn without_bullet(content: Str) -> Str? {
+  if content is "-" | "*" { return "" }
+  content.strip_prefix("- ") else content.strip_prefix("* ")
+}
+
+fn role_named(heading: Str) -> Role? {
+  word = heading.trim().lower_ascii()
+  Role.all.first_where(role => word == role.name or word == role.plural)
+}
+
+// Closes the activities that a line with this indent is outside of.
+fn Reader.close_to(edit self, indent: Int) {
+  while @open.last() is some(latest) and latest.indent >= indent { _ = @open.pop() }
+}
+
+fn Reader.add_activity(edit self, indent: Int, written: Str) {
+  title = @tidy(written)
+  id = @activities.size
+  @close_to(indent)
+  if edit @open.last() is some(parent) {
+    if (parent.step_indent else indent) != indent {
+      fail Mistake { line: @line, problem: :uneven_indent }
+    }
+
+    parent.step_indent = indent
+    @activities[parent.id].steps.push(id)
+  } else if id != top {
+    fail @mistake(:second_top)
+  }
+
+  @activities.push(Activity { title, line: @line })
+  @open.push(OpenActivity { id, indent })
+}
+
+fn Reader.add_arrows(edit self, indent: Int, role: Role, listed: Str) {
+  @close_to(indent)
+  owner = @open.last()?.id else fail @mistake(:no_owner)
+  for name in @read_names(listed) { @activities[owner].arrows.add(Arrow { role, name }) }
+}
+
+// Splits a list at its commas. A name in double quotes can have commas of its own.
+fn Reader.read_names(edit self, listed: Str) -> List<Text> {
+  var names = List<Text>(), rest = listed
+  loop {
+    if rest.trim_start().strip_prefix("\"") is some(quoted) {
+      (name, some(after_quote)) = quoted.cut('"') else fail @mistake(:bad_quotes)
+      (stray, after_comma) = after_quote.cut(',')
+      if not stray.is_blank() { fail @mistake(:bad_quotes) }
+      names.push(@usual_spelling(name))
+      rest = after_comma else return names
+    } else {
+      (name, after_comma) = rest.cut(',')
+      names.push(@usual_spelling(name))
+      rest = after_comma else return names
+    }
+  }
+}
+
+// Names that differ only in case or spacing get one spelling, so later code can compare with `==`.
+fn Reader.usual_spelling(edit self, written: Str) -> Text {
+  name = @tidy(written)
+  @spellings.get_or_insert(unicode.name_key(name), name)
+}
+
+fn Reader.tidy(self, written: Str) -> Text {
+  words = unicode.words(written)
+  if words.is_empty() { fail @mistake(:empty_name) }
+  words.join(" ")
+}

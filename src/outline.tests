@@ -1,0 +1,59 @@
+fn arrows_of(activity: Activity) -> List<Text> {
+  activity.arrows.map(arrow => "{arrow.role.name} {arrow.name}")
+}
+
+fn names_in(listed: Str) -> List<Text> {
+  parse("- Top\n  input: {listed}").activities[top].arrows.map(arrow => arrow.name)
+}
+
+test "indents say which activity a line belongs to" {
+  activities = parse("""
+    # A comment
+    - Make
+      inputs: Parts, Solder
+
+      - Build
+          * Step 1: glue
+            - Equipment: Press
+      Rule: Drawing
+      - Test
+        output: Pump
+    """).activities
+
+  expect activities.map(each_one => each_one.title) == ["Make", "Build", "Step 1: glue", "Test"]
+  expect activities.map(each_one => each_one.line) == [2, 5, 6, 9]
+  expect activities[0].steps == [1, 3] and activities[1].steps == [2]
+  expect arrows_of(activities[0]) == ["input Parts", "input Solder", "rule Drawing"]
+  expect arrows_of(activities[1]).is_empty()
+  expect arrows_of(activities[2]) == ["equipment Press"]
+  expect arrows_of(activities[3]) == ["output Pump"]
+}
+
+test "quotes keep a comma in a name" {
+  expect names_in(`"Screws, M3" , 1/4" tube, Mix 2:1`) == ["Screws, M3", `1/4" tube`, "Mix 2:1"]
+}
+
+test "case and spacing don't make a new arrow" {
+  expect names_in("Work  order, work ORDER, Öl, öl") == ["Work order", "Öl"]
+}
+
+test "a file from Windows is read" {
+  expect arrows_of(parse("\u{feff}- Top\r\n  input: A\r\n").activities[top]) == ["input A"]
+}
+
+test "each mistake names its line" {
+  expect parse("") fails Mistake { line: 1, problem: :no_activity }
+  expect parse("- A\n- B") fails Mistake { line: 2, problem: :second_top }
+  expect parse("- A\ninput: X") fails Mistake { line: 2, problem: :no_owner }
+  expect parse("- A\n    - B\n  - C") fails Mistake { line: 3, problem: :uneven_indent }
+  expect parse("- A\n \t- B") fails Mistake { line: 2, problem: :tab_indent }
+  expect parse("- A\n  inptu: X") fails Mistake { line: 2, problem: :unknown_line }
+  expect parse("- A\n  -") fails Mistake { line: 2, problem: :empty_name }
+  expect parse("- A\u{1b}[2J") fails Mistake { line: 1, problem: :control_char }
+  expect names_in(each("", "X,", "X,,Y", `""`)) fails Mistake { line: 2, problem: :empty_name }
+  expect names_in(each(`"X`, `"X" Y`)) fails Mistake { line: 2, problem: :bad_quotes }
+}
+
+test "any text is read or refused, and never panics" (before: Text, after: Text) {
+  _ = parse("- Top\n{before}\n  input: {after}") catch _ { return }
+}
