@@ -1,6 +1,7 @@
 // Reads the nested list that describes a process. README.md has the format.
 import unicode
 import ./arrows { Arrow, Role }
+import ./bundles { Bundles }
 
 // A position in `Outline.activities`.
 pub type ActivityId = Size
@@ -14,7 +15,7 @@ pub data Activity {
   steps: List<ActivityId> = [],
 }
 
-pub data Outline { activities: List<Activity> }
+pub data Outline { activities: List<Activity>, bundles: Bundles }
 
 pub table Problem | message: Str {
   no_activity     | "there's no activity: begin with a line such as \"- Make the device\""
@@ -22,10 +23,13 @@ pub table Problem | message: Str {
   no_owner        | "these arrows have to be indented below their activity"
   uneven_indent   | "this activity doesn't line up with the steps before it"
   tab_indent      | "indent with plain spaces, and not with tabs"
-  unknown_line    | "expected \"- Activity\", \"input:\", \"rule:\", \"output:\" or \"equipment:\""
+  unknown_line    | "begin the line with -, input:, rule:, output:, equipment: or bundle"
   empty_name      | "a name is missing"
   bad_quotes      | "a quoted name needs a closing quote, and then a comma or the end of the line"
   control_char    | "the line has a control character"
+  bad_bundle      | "write a bundle as \"bundle Name: First arrow, Second arrow\""
+  bundle_twice    | "this bundle is already declared"
+  circular_bundle | "this bundle is inside itself"
 }
 
 pub data Mistake { line: Int, problem: Problem }
@@ -38,6 +42,8 @@ type Reader {
   activities: List<Activity> = [],
   open: List<OpenActivity> = [],       // From the top activity down to the latest one.
   spellings: Map<Text, Text> = Map(),  // The first spelling of each name, by its key.
+  bundles: Bundles = Bundles {},
+  bundle_lines: Map<Text, Int> = Map(),
 }
 
 pub fn parse(source: Str) -> Outline {
@@ -48,7 +54,11 @@ pub fn parse(source: Str) -> Outline {
   }
 
   if reader.activities.is_empty() { fail reader.mistake(:no_activity) }
-  Outline { activities: reader.activities }
+  if reader.bundles.find_circular() is some(name) {
+    fail Mistake { line: reader.bundle_lines[name], problem: :circular_bundle }
+  }
+
+  Outline { activities: reader.activities, bundles: reader.bundles }
 }
 
 fn Reader.mistake(self, problem: Problem) -> Mistake { Mistake { line: @line, problem } }
@@ -67,6 +77,8 @@ fn Reader.read_line(edit self, line: Str) {
     @add_arrows(indent, role, names)
   } else if bulleted is some(title) {
     @add_activity(indent, title)
+  } else if content.lower_ascii().starts_with("bundle ") {
+    @add_bundle(content["bundle ".size..])
   } else {
     fail @mistake(:unknown_line)
   }
@@ -112,22 +124,34 @@ fn Reader.add_arrows(edit self, indent: Int, role: Role, listed: Str) {
   for name in @read_names(listed) { @activities[owner].arrows.add(Arrow { role, name }) }
 }
 
-// Splits a list at its commas. A name in double quotes can have commas of its own.
+fn Reader.add_bundle(edit self, declaration: Str) {
+  (written, some(listed)) = cut_name(declaration, ':') else fail @mistake(:bad_bundle)
+  name = @usual_spelling(written)
+  if @bundle_lines.has(name) { fail @mistake(:bundle_twice) }
+
+  members = Set.of(@read_names(listed)).keys()
+  @bundle_lines[name] = @line
+  @bundles.members[name] = members
+}
+
 fn Reader.read_names(edit self, listed: Str) -> List<Text> {
   var names = List<Text>(), rest = listed
   loop {
-    if rest.trim_start().strip_prefix("\"") is some(quoted) {
-      (name, some(after_quote)) = quoted.cut('"') else fail @mistake(:bad_quotes)
-      (stray, after_comma) = after_quote.cut(',')
-      if not stray.is_blank() { fail @mistake(:bad_quotes) }
-      names.push(@usual_spelling(name))
-      rest = after_comma else return names
-    } else {
-      (name, after_comma) = rest.cut(',')
-      names.push(@usual_spelling(name))
-      rest = after_comma else return names
-    }
+    (written, after) = cut_name(rest, ',') else fail @mistake(:bad_quotes)
+    names.push(@usual_spelling(written))
+    rest = after else return names
   }
+}
+
+// Returns the name before a separator, and what follows it. A name in double quotes can have
+// separators of its own. Returns none if the quotes are wrong.
+fn cut_name(text: Str, separator: u8) -> (Str, Str?)? {
+  require separator < 128
+
+  quoted = text.trim_start().strip_prefix("\"") else return text.cut(separator)
+  (name, after_quote) = quoted.cut('"')
+  (stray, rest) = (try after_quote).cut(separator)
+  if stray.is_blank() { (name, rest) } else { none }
 }
 
 // Names that differ only in case or spacing get one spelling, so later code can compare with `==`.

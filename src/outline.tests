@@ -37,6 +37,25 @@ test "case and spacing don't make a new arrow" {
   expect names_in("Work  order, work ORDER, Öl, öl") == ["Work order", "Öl"]
 }
 
+test "a bundle can be declared anywhere, and shares its spellings with the arrows" {
+  process = parse("""
+    Bundle "Mix 2:1": Resin, Hardener, resin
+    - Top
+      input: KIT
+    bundle Kit: mix 2:1, Cups
+    """)
+
+  expect process.bundles.members
+    == Map.of_pairs([("Mix 2:1", ["Resin", "Hardener"]), ("KIT", ["Mix 2:1", "Cups"])])
+}
+
+test "a wrong bundle names its line" {
+  expect parse("- A\nbundle X") fails Mistake { line: 2, problem: :bad_bundle }
+  expect parse("- A\nbundle X:") fails Mistake { line: 2, problem: :empty_name }
+  expect parse("- A\nbundle X: Y\nbundle x: Z") fails Mistake { line: 3, problem: :bundle_twice }
+  expect parse("- A\nbundle X: Y\nbundle Y: y") fails Mistake { line: 3, problem: :circular_bundle }
+}
+
 test "a file from Windows is read" {
   expect arrows_of(parse("\u{feff}- Top\r\n  input: A\r\n").activities[top]) == ["input A"]
 }

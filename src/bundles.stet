@@ -1,0 +1,29 @@
+// A bundle is one name for several arrows. Its members may be bundles too.
+import graph
+
+pub data Bundles { members: Map<Text, List<Text>> = Map() }
+
+// Returns the plain arrows that a name stands for, each once. A plain arrow stands for itself.
+pub fn Bundles.expand(self, name: Str) -> List<Text> {
+  @within([name]).keys().filter(found => not @members.has(found))
+}
+
+// Returns these names, and every name inside them at any depth.
+pub fn Bundles.within(self, names: [Text]) -> Set<Text> {
+  graph.reachable(names, name => @members.get(name) else [])
+}
+
+// Returns a bundle that is inside itself, if there is one.
+pub fn Bundles.find_circular(self) -> Text? {
+  var edges = List<(Text, Text)>()
+  for bundle, members in @members {
+    for member in members {
+      if @members.has(member) { edges.push((bundle, member)) }
+    }
+  }
+
+  match graph.dependency_order(@members.keys(), edges) {
+    :sorted(_) => none
+    :cycle(names) => names[0]
+  }
+}
