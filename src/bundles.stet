@@ -1,11 +1,22 @@
 // A bundle is one name for several arrows. Its members may be bundles too.
 import graph
+import ./arrows { Arrow }
 
 pub data Bundles { members: Map<Text, List<Text>> = Map() }
 
 // Returns the plain arrows that a name stands for, each once. A plain arrow stands for itself.
 pub fn Bundles.expand(self, name: Str) -> List<Text> {
   @within([name]).keys().filter(found => not @members.has(found))
+}
+
+// Returns the plain arrows that these stand for. Each has the role of the bundle that it came from.
+pub fn Bundles.expand_all(self, arrows: [Arrow]) -> Set<Arrow> {
+  var plain = Set<Arrow>()
+  for arrow in arrows {
+    for name in @expand(arrow.name) { plain.add(Arrow { role: arrow.role, name }) }
+  }
+
+  plain
 }
 
 // Returns these names, and every name inside them at any depth.
