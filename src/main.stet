@@ -2,6 +2,8 @@
 import cli
 import io
 import system
+import ./numbering
+import ./order
 import ./outline
 
 const bad_input: u8 = 2
@@ -9,7 +11,7 @@ const lost_output: u8 = 3
 
 // Draws a nested list of activities as four-sided process sheets.
 type Command =
-  | check(file: cli.File)  // list the activities
+  | check(file: cli.File)  // number the activities
 
 Command is cli.Cli
 
@@ -20,11 +22,16 @@ fn complain(exit_code: u8, message: Str) -> u8 {
 fn main() -> u8 {
   :check(file) = cli.read<Command>("sheets") catch e { return cli.report(e) }
   source = io.read_text(file.path()) catch e { return complain(bad_input, "{e}") }
-  process = outline.parse(source) catch e {
+  var process = outline.parse(source) catch e {
     return complain(bad_input, "line {e.line}: {e.problem.message}")
   }
 
-  titles = process.activities.map(activity => "{activity.title}\n").join("")
-  io.write_stdout(titles) catch e { return complain(lost_output, "{e}") }
+  order.arrange(edit process)
+  var index = ""
+  for node in numbering.all_nodes(process.activities) {
+    index.add("{"  ".repeat(node.path.size)}{node.number()} {process.activities[node.id].title}\n")
+  }
+
+  io.write_stdout(index) catch e { return complain(lost_output, "{e}") }
   0
 }

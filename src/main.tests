@@ -5,9 +5,9 @@ fn with_list(source: Str, scene: fn()) {
   scenarios.run(main, autostart: false, files: [("list", source)], scene)
 }
 
-test "check lists the activities" with scenarios {
-  with_list("- Make\n  - Build\n", () => {
-    expect run_command("check list") == CommandResult { stdout: "Make\nBuild\n" }
+test "check numbers the activities in the order of their flow" with scenarios {
+  with_list("- Make\n  - Test\n    input: Pump\n  - Build\n    output: Pump\n", () => {
+    expect run_command("check list") == CommandResult { stdout: "A0 Make\n  A1 Build\n  A2 Test\n" }
   })
 }
 
