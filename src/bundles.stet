@@ -9,8 +9,17 @@ pub fn Bundles.expand(self, name: Str) -> List<Text> {
   @within([name]).keys().filter(found => not @members.has(found))
 }
 
+// Whether one of `arrows` is the plain arrow, or is a bundle that has it, in the same role.
+pub spec fn Bundles.carries(self, arrows: [Arrow], plain: Arrow) -> Bool {
+  any arrow in arrows {
+    arrow.role == plain.role and @expand(arrow.name).has(plain.name)
+  }
+}
+
 // Returns the plain arrows that these stand for. Each has the role of the bundle that it came from.
 pub fn Bundles.expand_all(self, arrows: [Arrow]) -> Set<Arrow> {
+  claim every found: Arrow { result.has(found) == @carries(arrows, found) }
+
   var plain = Set<Arrow>()
   for arrow in arrows {
     for name in @expand(arrow.name) { plain.add(Arrow { role: arrow.role, name }) }

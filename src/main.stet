@@ -2,16 +2,17 @@
 import cli
 import io
 import system
-import ./numbering
-import ./order
+import ./book { Book }
 import ./outline
+import ./report
 
+const sheets_differ: u8 = 1
 const bad_input: u8 = 2
 const lost_output: u8 = 3
 
 // Draws a nested list of activities as four-sided process sheets.
 type Command =
-  | check(file: cli.File)  // number the activities
+  | check(file: cli.File)  // number the activities, and list the differences
 
 Command is cli.Cli
 
@@ -22,16 +23,14 @@ fn complain(exit_code: u8, message: Str) -> u8 {
 fn main() -> u8 {
   :check(file) = cli.read<Command>("sheets") catch e { return cli.report(e) }
   source = io.read_text(file.path()) catch e { return complain(bad_input, "{e}") }
-  var process = outline.parse(source) catch e {
+  process = outline.parse(source) catch e {
     return complain(bad_input, "line {e.line}: {e.problem.message}")
   }
 
-  order.arrange(edit process)
-  var index = ""
-  for node in numbering.all_nodes(process.activities) {
-    index.add("{"  ".repeat(node.path.size)}{node.number()} {process.activities[node.id].title}\n")
+  sheets = Book.new(process)
+  io.write_stdout("{report.index(sheets)}\n{report.differences(sheets)}") catch e {
+    return complain(lost_output, "{e}")
   }
 
-  io.write_stdout(index) catch e { return complain(lost_output, "{e}") }
-  0
+  if sheets.difference_count() > 0 { sheets_differ } else { 0 }
 }
