@@ -1,5 +1,6 @@
 // Decides what's written on a sheet's boxes and beside its lines.
 import ./book { Book, Sheet }
+import ./geometry { Axis }
 import ./lettering { Block }
 import ./routes
 
@@ -8,11 +9,13 @@ const title_width = 150
 
 pub data Label { name: Block }
 
-pub fn Label.width(self) -> Int { @name.width }
-
-pub fn Label.height(self) -> Int { @name.height }
+pub fn Label.extent(self, axis: Axis) -> Int {
+  if axis is :x { @name.width } else { @name.height }
+}
 
 pub data Caption { title: Block, number: Text }
+
+pub fn Caption.width(self) -> Int { max(@title.width, lettering.width(@number, :label)) }
 
 pub data Labels {
   captions: List<Caption>,  // One for each box.
