@@ -22,6 +22,8 @@ pub const overview_number = "A-0"
 
 pub fn Sheet.number(self) -> Text { @subject.map(node => node.number()) else overview_number }
 
+pub fn file_name(sheet_number: Str) -> Text { "{sheet_number}.svg" }
+
 pub fn Book.new(take process: Outline) -> Book {
   order.arrange(edit process)
   var details = Map<ActivityId, Sheet>(), found = 0

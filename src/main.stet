@@ -4,6 +4,7 @@ import io
 import system
 import ./book { Book }
 import ./outline
+import ./page
 import ./report
 
 const sheets_differ: u8 = 1
@@ -12,25 +13,57 @@ const lost_output: u8 = 3
 
 // Draws a nested list of activities as four-sided process sheets.
 type Command =
-  | check(file: cli.File)  // number the activities, and list the differences
+  | draw(file: cli.File, Draw)  // write the sheets as SVG files, and list the differences
+  | check(file: cli.File)       // number the activities, and list the differences
+
+data Draw {
+  out: cli.File,  // the folder for the sheets
+}
 
 Command is cli.Cli
+Draw is cli.Cli { out as "-o --out FOLDER" }
 
-fn complain(exit_code: u8, message: Str) -> u8 {
-  io.report(exit_code, "sheets: {system.unquoted_line(message)}")
+data Stop { exit_code: u8, message: Text }
+
+fn read_book(path: Path) -> Book {
+  source = io.read_text(path) catch e { fail Stop { exit_code: bad_input, message: "{e}" } }
+  process = outline.parse(source) catch e {
+    fail Stop { exit_code: bad_input, message: "line {e.line}: {e.problem.message}" }
+  }
+
+  Book.new(process)
+}
+
+fn save_sheets(sheets: Book, folder: Path) {
+  io.make_folders(folder)
+  for sheet in page.render_all(sheets) { io.save("{folder}/{sheet.file_name}", sheet.svg) }
+}
+
+fn print_report(sheets: Book, preface: Str) -> u8 {
+  io.write_stdout(preface + report.differences(sheets))
+  if sheets.difference_count() > 0 { sheets_differ } else { 0 }
+}
+
+fn run(command: Command) -> u8 {
+  match command {
+    :check(file) => {
+      sheets = read_book(file.path())
+      print_report(sheets, "{report.index(sheets)}\n")
+    }
+    :draw(file, options) => {
+      sheets = read_book(file.path())
+      save_sheets(sheets, options.out.path())
+      print_report(sheets, "")
+    }
+  }
 }
 
 fn main() -> u8 {
-  :check(file) = cli.read<Command>("sheets") catch e { return cli.report(e) }
-  source = io.read_text(file.path()) catch e { return complain(bad_input, "{e}") }
-  process = outline.parse(source) catch e {
-    return complain(bad_input, "line {e.line}: {e.problem.message}")
+  command = cli.read<Command>("sheets") catch e { return cli.report(e) }
+  run(command) catch e {
+    match e {
+      Stop(stop) => io.report(stop.exit_code, "sheets: {system.unquoted_line(stop.message)}")
+      io.Error(failure) => io.report(lost_output, "sheets: {failure}")
+    }
   }
-
-  sheets = Book.new(process)
-  io.write_stdout("{report.index(sheets)}\n{report.differences(sheets)}") catch e {
-    return complain(lost_output, "{e}")
-  }
-
-  if sheets.difference_count() > 0 { sheets_differ } else { 0 }
 }

@@ -1,5 +1,5 @@
 // These tests run the real main on a simulated machine.
-import server/scenarios { CommandResult, run_command }
+import server/scenarios { CommandResult, read_file, run_command }
 
 fn with_list(source: Str, scene: fn()) {
   scenarios.run(main, autostart: false, files: [("list", source)], scene)
@@ -48,5 +48,14 @@ test "a list that can't be read exits with 2" with scenarios {
       == CommandResult { exit_code: 2, stderr: "sheets: line 2: a name is missing\n" }
     expect run_command("check x")
       == CommandResult { exit_code: 2, stderr: "sheets: \"x\": no such file or folder\n" }
+  })
+}
+
+test "draw writes a file for each sheet" with scenarios {
+  with_list("- Make\n  - Build\n", () => {
+    expect run_command("draw list -o out") == CommandResult { stdout: "2 sheets, 0 differences\n" }
+    expect read_file("out/A-0.svg") is some(overview) and overview.contains("Make")
+    expect read_file("out/A0.svg") is some(detail) and detail.contains("Build")
+    expect run_command("draw list -o list/out").exit_code == 3
   })
 }

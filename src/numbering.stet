@@ -5,10 +5,16 @@ import ./outline { Activity, ActivityId, top }
 // `path` has the position of each step on the way down from the top activity, counting from 0.
 pub data Node { id: ActivityId, path: List<Size> }
 
+pub fn Node.number(self) -> Text { number_at(@path) }
+
+pub fn Node.parent_number(self) -> Text? {
+  if @path.is_empty() { none } else { number_at(@path[..@path.size - 1]) }
+}
+
 // The dots keep the eleventh step of A0 apart from the first step of A1.
-pub fn Node.number(self) -> Text {
-  if @path.is_empty() { return "A0" }
-  "A" + @path.map(position => "{position + 1}").join(".")
+fn number_at(path: [Size]) -> Text {
+  if path.is_empty() { return "A0" }
+  "A" + path.map(position => "{position + 1}").join(".")
 }
 
 // The activity that a reader finds by counting boxes down from the top, sheet by sheet.

@@ -1,0 +1,139 @@
+// Turns a diagram into SVG elements.
+import markup
+import ./book { Book, Sheet, file_name }
+import ./diagram { Diagram, Line, PlacedBox, PlacedLabel }
+import ./geometry { Point }
+import ./lettering { Style }
+import ./numbering { Node }
+import ./routes { End }
+import ./ruler { caption_padding, number_height }
+import ./wiring { Link }
+
+// Lines are painted in this order, so where two share a track, the later color shows.
+pub table Ink | color: Str {
+  feedback    | "#8246af"
+  input       | "#1b7a4b"
+  rule        | "#1d5fb8"
+  equipment   | "#96600a"
+  plain       | "#1f2a37"
+}
+
+pub const link_color = "#0b57d0"
+const corner_radius = 7
+const head_length = 11
+
+pub fn draw(book: Book, sheet: Sheet, diagram: Diagram) -> List<Html> {
+  lines = diagram.lines.sorted_by(line => Int(ink_of_line(sheet, line)))
+  lines.map(line => arrow(line.points, ink_of_line(sheet, line), describe(sheet, line)))
+    + List.filled_by(sheet.boxes.size, at => box(book, sheet.boxes[at], diagram.boxes[at]))
+    + diagram.labels.map(placed => label(placed, ink_at(sheet, placed.at)))
+}
+
+fn ink_of_line(sheet: Sheet, line: Line) -> Ink {
+  match (line.from, line.to) {
+    (:port(from), :port(to)) if routes.is_feedback(sheet.wiring, Link { from, to }) => :feedback
+    (_, :edge(_)) => ink_at(sheet, line.to)
+    else => ink_at(sheet, line.from)
+  }
+}
+
+fn ink_at(sheet: Sheet, end: End) -> Ink {
+  :edge(index) = end else return :plain
+  match sheet.wiring.outside[index].arrow.role {
+    :input => :input
+    :rule => :rule
+    :output => :plain
+    :equipment => :equipment
+  }
+}
+
+// The tooltip, such as "A1 output: Boards → A2 input: Boards".
+fn describe(sheet: Sheet, line: Line) -> Text {
+  ends = [line.from, line.to].map(end => match end {
+    :port(id) => {
+      port = sheet.wiring.ports[id]
+      "{sheet.boxes[port.box].number()} {port.arrow.role.name}: {port.arrow.name}"
+    }
+    :edge(index) => {
+      outside = sheet.wiring.outside[index].arrow
+      "outside {outside.role.name}: {outside.name}"
+    }
+  })
+
+  ends.join(" → ")
+}
+
+pub fn arrow(points: [Point], ink: Ink, tooltip: Str) -> Html {
+  (before, tip) = (points[points.size - 2], points[points.size - 1])
+  base = toward(tip, before, head_length)
+  var path = "M{pair(points[0])}"
+  for at in 1..points.size - 1 {
+    (previous, corner, next) = (points[at - 1], points[at], points[at + 1])
+    radius = min(corner_radius, min(distance(previous, corner), distance(corner, next)) / 2)
+    path.add(" L{pair(toward(corner, previous, radius))}")
+    path.add(" Q{pair(corner)} {pair(toward(corner, next, radius))}")
+  }
+
+  path.add(" L{pair(base)}")
+  (dx, dy) = ((tip.y - base.y).abs().sign() * 4, (tip.x - base.x).abs().sign() * 4)
+  head = "{pair(tip)} {base.x - dx},{base.y - dy} {base.x + dx},{base.y + dy}"
+  """
+    <g class="arrow"><title>{tooltip}</title><path d="{path}" fill="none" stroke="{ink.color}" stroke-width="1.6"/><polygon points="{head}" fill="{ink.color}"/></g>
+
+    """
+}
+
+fn pair(point: Point) -> Text { "{point.x},{point.y}" }
+
+fn distance(a: Point, b: Point) -> Int { (a.x - b.x).abs() + (a.y - b.y).abs() }
+
+// The two points have to be level, or one above the other.
+fn toward(from: Point, to: Point, length: Int) -> Point {
+  Point { x: from.x + (to.x - from.x).sign() * length, y: from.y + (to.y - from.y).sign() * length }
+}
+
+// A box that has a detail sheet is tinted, and is a link to it.
+fn box(book: Book, node: Node, placed: PlacedBox) -> Html {
+  (x, y, title) = (placed.rect.x, placed.rect.y, placed.caption.title)
+  has_detail = book.details.has(node.id)
+  title_at = Point { x: x.middle(), y: y.middle() - (title.height + number_height / 2) / 2 }
+  number_at = Point { x: x.to - caption_padding, y: y.to - number_height - 2 }
+  (fill, number_color) = if has_detail { ("#e4eefc", link_color) } else { ("#f7f8fa", "#566272") }
+  words = [
+    text(title.lines, :title, title_at, :middle, Ink.plain.color),
+    text([placed.caption.number], :label, number_at, :end, number_color),
+  ]
+
+  shape: Html = """
+    <g class="box" id="{node.number()}"><rect x="{x.from}" y="{y.from}" width="{x.length()}" height="{y.length()}" fill="{fill}" stroke="{Ink.plain.color}" stroke-width="2"/>{words}</g>
+
+    """
+
+  if has_detail { "<a href=\"{file_name(node.number())}\">{shape}</a>\n" } else { shape }
+}
+
+fn label(placed: PlacedLabel, ink: Ink) -> Html {
+  x = placed.rect.x
+  (anchor, at) = match placed.role {
+    :input => (Anchor.end, x.to)
+    :rule | :equipment if placed.at is :edge(_) => (Anchor.middle, x.middle())
+    else => (Anchor.start, x.from)
+  }
+
+  name =
+    text(placed.label.name.lines, :label, Point { x: at, y: placed.rect.y.from }, anchor, ink.color)
+  "<g class=\"label\">{name}</g>\n"
+}
+
+pub type Anchor = start | middle | end
+
+// `at` is on the top edge of the first line.
+pub fn text(lines: [Text], style: Style, at: Point, anchor: Anchor, color: Str) -> Html {
+  var rows = List<Html>()
+  for row, line in lines {
+    baseline = at.y + row * style.line_height + style.line_height / 2 + style.size / 3
+    rows.push("<text x=\"{at.x}\" y=\"{baseline}\">{line}</text>")
+  }
+
+  "<g font-size=\"{style.size}\" text-anchor=\"{anchor.name}\" fill=\"{color}\">{rows}</g>"
+}

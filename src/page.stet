@@ -1,0 +1,62 @@
+// Puts a diagram on a page, under its heading.
+import markup
+import ./book { Book, Sheet, file_name, overview_number }
+import ./diagram { Diagram }
+import ./drawing { Ink, link_color }
+import ./geometry { Point }
+import ./lettering
+import ./numbering { Node }
+
+const margin = 32
+const smallest_width = 820
+const header_height = 104
+const frame_padding = 20
+
+pub data Page { file_name: Text, svg: Text }
+
+pub fn render_all(book: Book) -> List<Page> {
+  [render(book, book.overview)] + book.details.map((_, sheet) => render(book, sheet))
+}
+
+fn render(book: Book, sheet: Sheet) -> Page {
+  diagram = Diagram.new(book, sheet)
+  subject = sheet.subject else sheet.boxes[0]
+  heading = "{sheet.number()} · {book.activity(subject).title}"
+  subheading = if sheet.subject is some(node) {
+    "↑ Detail of box {node.number()} on sheet {parent_sheet(node)}"
+  } else {
+    "Overview of the whole process"
+  }
+
+  text_width = max(lettering.width(heading, :heading), lettering.width(subheading, :note))
+  inner_width = max(max(smallest_width, text_width), diagram.width + 2 * frame_padding)
+  frame_height = diagram.height + 2 * frame_padding
+  (width, height) = (inner_width + 2 * margin, header_height + frame_height + margin)
+  offset = "translate({(width - diagram.width) / 2} {header_height + frame_padding})"
+
+  svg: Html = """
+    <svg xmlns="http://www.w3.org/2000/svg" viewBox="0 0 {width} {height}" font-family="Helvetica, Arial, 'Liberation Sans', sans-serif">
+    <title>{heading}</title>
+    <rect width="{width}" height="{height}" fill="#fff"/>
+    {header(sheet, heading, subheading)}
+    <rect x="{margin}" y="{header_height}" width="{inner_width}" height="{frame_height}" fill="none" stroke="#b9c1cc"/>
+    <g class="diagram" transform="{offset}">
+    {drawing.draw(book, sheet, diagram)}</g>
+    </svg>
+
+    """
+
+  Page { file_name: file_name(sheet.number()), svg: svg.xml() }
+}
+
+fn parent_sheet(node: Node) -> Text { node.parent_number() else overview_number }
+
+fn header(sheet: Sheet, heading: Str, subheading: Str) -> Html {
+  title = drawing.text([heading], :heading, Point { x: margin, y: margin }, :start, Ink.plain.color)
+  below = Point { x: margin, y: margin + 36 }
+  node = sheet.subject
+    else return "{title}{drawing.text([subheading], :note, below, :start, Ink.plain.color)}"
+  way_up = drawing.text([subheading], :note, below, :start, link_color)
+  target = "{file_name(parent_sheet(node))}#{node.number()}"
+  "{title}<a href=\"{target}\">{way_up}</a>"
+}

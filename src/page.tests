@@ -1,0 +1,18 @@
+import ./outline
+
+fn pages_of(source: Str) -> List<Page> { render_all(Book.new(outline.parse(source))) }
+
+test "each activity with steps has a sheet, which is linked both ways" {
+  pages = pages_of("- Make\n - Cut\n - Build\n  - Glue")
+  expect pages.map(page => page.file_name) == ["A-0.svg", "A0.svg", "A2.svg"]
+  expect pages[0].svg.contains(`<a href="A0.svg"><g class="box" id="A0">`)
+  expect pages[1].svg.contains(`<a href="A2.svg"><g class="box" id="A2">`)
+  expect pages[1].svg.contains(`<a href="A-0.svg#A0">`) and not pages[1].svg.contains("A1.svg")
+  expect pages[2].svg.contains(`<a href="A0.svg#A2">`)
+  expect pages[2].svg.contains("<title>A2 · Build</title>")
+}
+
+test "names can't add markup" {
+  svg = pages_of("- <script>\n input: R&D</text>")[0].svg
+  expect not svg.contains("<script>") and svg.contains("R&amp;D&lt;/text&gt;")
+}
