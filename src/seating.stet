@@ -44,14 +44,14 @@ fn Seating.order_ports(edit self, wiring: Wiring, partners: [List<PortId>]) {
 }
 
 // From the top: outputs that turn up, those that go straight on, those that turn down to a later
-// box, and those that turn down and back. Among equals, the one that goes furthest is first.
+// box, and those that turn down and back. Among equals, the lines nest.
 fn output_rank(wiring: Wiring, box: Size, targets: [PortId]) -> (Int, Int) {
   ranks = targets.map(id => {
     target = wiring.ports[id]
     if target.arrow.role is :rule {
       if target.box < box { (0, -target.box) } else { (2, -target.box) }
     } else {
-      if target.box < box { (4, target.box) } else { (3, -target.box) }
+      if target.box < box { (4, target.box) } else { (3, target.box) }
     }
   })
 

@@ -27,6 +27,12 @@ test "ports are ordered by where their lines go" {
   expect seat(1, :output).0 == ["advice", "pump", "rework"]
 }
 
+test "a line to a later box passes below the one to the next box" {
+  skipping = "- Top\n - A\n  output: far, near\n - B\n  input: near\n - C\n  input: far"
+  wired = Book.new(outline.parse(skipping)).details[outline.top].wiring
+  expect Seating.new(3, wired, routes.plan(wired)).side(0, :output).ports == [1, 0]
+}
+
 test "only the tracks that a route uses get a place" {
   expect seat(0, :input).1 == [:riser(0)]
   expect seat(0, :rule).1 == [:over(14)]
