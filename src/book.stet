@@ -4,7 +4,7 @@ import ./balance { Difference }
 import ./numbering { Node }
 import ./order
 import ./outline { Activity, ActivityId, Outline }
-import ./wiring { Wiring }
+import ./wiring { Outside, Wiring }
 
 // A difference, as it's marked on the sheets and listed in the report. A tag looks like "D3".
 pub data Finding { tag: Text, sentence: Text }
@@ -38,6 +38,7 @@ pub fn Book.new(take process: Outline) -> Book {
       found += 1
       sentence = describe(difference, node.number(), differences)
       sheet.findings[difference] = Finding { tag: "D{found}", sentence }
+      if difference is :lost(arrow) { sheet.wiring.outside.push(Outside { arrow, ports: [] }) }
     }
 
     details[node.id] = sheet
@@ -67,6 +68,26 @@ fn describe(difference: Difference, number: Str, all: Set<Difference>) -> Text {
     :added(arrow) =>
       "The {arrow.role.name} \"{arrow.name}\" on detail sheet {number} isn't on its box."
   }
+}
+
+// Returns the tags of the differences that one of the sheet's outside arrows is part of.
+pub fn Book.tags_at_edge(self, sheet: Sheet, outside: Outside) -> List<Text> {
+  @process.bundles.expand_all([outside.arrow]).keys().filter_map(arrow => {
+    sheet.findings.get(if outside.ports.is_empty() { :lost(arrow) } else { :added(arrow) })?.tag
+  })
+}
+
+// Returns the tags for the parts of a box's arrow that disappear on its detail sheet.
+pub fn Book.tags_at_box(self, box: Node, on_box: Arrow) -> List<Text> {
+  detail = @details.get(box.id) else return []
+  @process.bundles.expand_all([on_box])
+    .keys()
+    .filter_map(arrow => detail.findings.get(:lost(arrow))?.tag)
+}
+
+// Returns all the differences between a box and its detail sheet.
+pub fn Book.findings_below(self, box: Node) -> List<Finding> {
+  @details.get(box.id).map(detail => detail.findings.values()) else []
 }
 
 pub fn Book.activity(self, node: Node) -> read Activity { @process.activities[node.id] }

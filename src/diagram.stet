@@ -13,12 +13,16 @@ pub data Line { from: End, to: End, points: List<Point> }
 // `role` is the side that the label is on, of a box or of the whole sheet.
 pub data PlacedLabel { label: Label, rect: Rect, role: Role, at: End }
 
+// A ring around the end of an arrow that has no match, or the stub of one that was lost.
+pub type Mark = ring(Point) | stub(start: Point, cross: Point)
+
 pub data Diagram {
   width: Int,
   height: Int,
   boxes: List<PlacedBox>,
   lines: List<Line>,
   labels: List<PlacedLabel>,
+  marks: List<Mark>,
 }
 
 type Grid { plan: Plan, x: Ruler, y: Ruler }
@@ -34,6 +38,7 @@ pub fn Diagram.new(book: Book, sheet: Sheet) -> Diagram {
 
   grid = Grid { x: Ruler.new(plan, :x), y: Ruler.new(plan, :y), plan }
   captions = grid.plan.labels.captions
+  placed_labels = grid.place_labels()
   Diagram {
     width: grid.x.length,
     height: grid.y.length,
@@ -42,7 +47,10 @@ pub fn Diagram.new(book: Book, sheet: Sheet) -> Diagram {
       caption: captions[box],
     }),
     lines: planned.map(route => grid.trace_route(route)),
-    labels: grid.place_labels(),
+    marks: placed_labels
+      .filter(placed => placed.label.is_marked())
+      .map(placed => grid.mark(placed.at)),
+    labels: placed_labels,
   }
 }
 
@@ -51,6 +59,13 @@ fn Grid.box(self, box: Size) -> Rect { Rect { x: @x.boxes[box], y: @y.boxes[box]
 // The x of a vertical track, or the y of a horizontal one.
 fn Grid.position(self, track: Track) -> Int {
   @x.tracks.get(track) else @y.tracks.get(track) else panic("every track in use has a place")
+}
+
+fn Grid.position_at(self, end: End) -> Int {
+  match end {
+    :port(id) => @position(:port(id))
+    :edge(index) => @position(@plan.edge_tracks[index])
+  }
 }
 
 // The box or the sheet's edge that a line ends on, and which side of it.
@@ -85,23 +100,32 @@ fn Grid.trace_route(self, route: Route) -> Line {
   Line { from: route.from, to: route.to, points }
 }
 
+fn Grid.mark(self, at: End) -> Mark {
+  (owner, role) = @side_at(at)
+  line = @position_at(at)
+  match at {
+    :port(_) => :ring(owner.point_off(role, line, 7))
+    :edge(index) if @plan.wiring.outside[index].ports.is_empty() =>
+      :stub(owner.point_off(role, line, 10), owner.point_off(role, line, -20))
+    :edge(_) => :ring(owner.point_off(role, line, if role is :output { -5 } else { 4 }))
+  }
+}
+
 fn Grid.place_labels(self) -> List<PlacedLabel> {
   var placed = List<PlacedLabel>()
   for id, at_port in @plan.labels.at_ports {
-    if at_port is some(label) { placed.push(@place_label(label, :port(id), :port(id))) }
+    if at_port is some(label) { placed.push(@place_label(label, :port(id))) }
   }
 
-  for index, label in @plan.labels.at_edge {
-    placed.push(@place_label(label, :edge(index), @plan.edge_tracks[index]))
-  }
+  for index, label in @plan.labels.at_edge { placed.push(@place_label(label, :edge(index))) }
 
   placed
 }
 
-fn Grid.place_label(self, label: Label, at: End, track: Track) -> PlacedLabel {
+fn Grid.place_label(self, label: Label, at: End) -> PlacedLabel {
   (owner, role) = @side_at(at)
   axis = axis_of(role)
-  (line, breadth) = (@position(track), label.extent(axis.other()))
+  (line, breadth) = (@position_at(at), label.extent(axis.other()))
   start = if at is :edge(_) {
     line - breadth / 2
   } else if axis is :y {

@@ -41,6 +41,28 @@ test "boxes go down the diagonal, and nothing hides a box or a label" (seed: Int
   })
 }
 
+test "a lost arrow's stub touches no line, box or label" (seed: Int) {
+  each_diagram(seed, (sheet, diagram) => {
+    others = diagram.boxes.map(box => box.rect)
+      + diagram.labels.map(placed => placed.rect)
+      + diagram.lines.flat_map(line => segments(line))
+    var stubs = 0
+    for placed in diagram.marks {
+      :stub(start, cross) = placed else continue
+      (x, y) = (span_between(start.x, cross.x), span_between(start.y, cross.y))
+      around = Rect {
+        x: Span.of(x.from - 5, x.length() + 10),
+        y: Span.of(y.from - 5, y.length() + 10),
+      }
+
+      expect not others.any(other => overlaps(around, other))
+      stubs += 1
+    }
+
+    expect stubs == sheet.findings.count((difference, _) => difference is :lost(_))
+  })
+}
+
 test "feedback passes over the boxes to a rule, and otherwise under them" (seed: Int) {
   each_diagram(seed, (sheet, diagram) => {
     for line in diagram.lines {

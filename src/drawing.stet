@@ -1,7 +1,7 @@
 // Turns a diagram into SVG elements.
 import markup
 import ./book { Book, Sheet, file_name }
-import ./diagram { Diagram, Line, PlacedBox, PlacedLabel }
+import ./diagram { Diagram, Line, Mark, PlacedBox, PlacedLabel }
 import ./geometry { Point }
 import ./lettering { Style }
 import ./numbering { Node }
@@ -11,6 +11,7 @@ import ./wiring { Link }
 
 // Lines are painted in this order, so where two share a track, the later color shows.
 pub table Ink | color: Str {
+  difference  | "#d01c1c"
   feedback    | "#8246af"
   input       | "#1b7a4b"
   rule        | "#1d5fb8"
@@ -23,23 +24,28 @@ const corner_radius = 7
 const head_length = 11
 
 pub fn draw(book: Book, sheet: Sheet, diagram: Diagram) -> List<Html> {
-  lines = diagram.lines.sorted_by(line => Int(ink_of_line(sheet, line)))
-  lines.map(line => arrow(line.points, ink_of_line(sheet, line), describe(sheet, line)))
+  lines = diagram.lines
+    .map(line => (ink_of_line(book, sheet, line), line))
+    .sorted_by(inked => Int(inked.0))
+  lines.map(((ink, line)) => arrow(line.points, ink, describe(sheet, line)))
     + List.filled_by(sheet.boxes.size, at => box(book, sheet.boxes[at], diagram.boxes[at]))
-    + diagram.labels.map(placed => label(placed, ink_at(sheet, placed.at)))
+    + diagram.labels.map(placed => label(placed, ink_at(book, sheet, placed.at)))
+    + diagram.marks.map(placed => mark(placed))
 }
 
-fn ink_of_line(sheet: Sheet, line: Line) -> Ink {
+fn ink_of_line(book: Book, sheet: Sheet, line: Line) -> Ink {
   match (line.from, line.to) {
     (:port(from), :port(to)) if routes.is_feedback(sheet.wiring, Link { from, to }) => :feedback
-    (_, :edge(_)) => ink_at(sheet, line.to)
-    else => ink_at(sheet, line.from)
+    (_, :edge(_)) => ink_at(book, sheet, line.to)
+    else => ink_at(book, sheet, line.from)
   }
 }
 
-fn ink_at(sheet: Sheet, end: End) -> Ink {
+fn ink_at(book: Book, sheet: Sheet, end: End) -> Ink {
   :edge(index) = end else return :plain
-  match sheet.wiring.outside[index].arrow.role {
+  outside = sheet.wiring.outside[index]
+  if not book.tags_at_edge(sheet, outside).is_empty() { return :difference }
+  match outside.arrow.role {
     :input => :input
     :rule => :rule
     :output => :plain
@@ -99,10 +105,15 @@ fn box(book: Book, node: Node, placed: PlacedBox) -> Html {
   title_at = Point { x: x.middle(), y: y.middle() - (title.height + number_height / 2) / 2 }
   number_at = Point { x: x.to - caption_padding, y: y.to - number_height - 2 }
   (fill, number_color) = if has_detail { ("#e4eefc", link_color) } else { ("#f7f8fa", "#566272") }
-  words = [
+  var words: List<Html> = [
     text(title.lines, :title, title_at, :middle, Ink.plain.color),
     text([placed.caption.number], :label, number_at, :end, number_color),
   ]
+
+  if placed.caption.warning is some(warning) {
+    warning_at = Point { x: x.from + caption_padding, y: number_at.y }
+    words.push(text([warning], :label, warning_at, :start, Ink.difference.color))
+  }
 
   shape: Html = """
     <g class="box" id="{node.number()}"><rect x="{x.from}" y="{y.from}" width="{x.length()}" height="{y.length()}" fill="{fill}" stroke="{Ink.plain.color}" stroke-width="2"/>{words}</g>
@@ -120,9 +131,25 @@ fn label(placed: PlacedLabel, ink: Ink) -> Html {
     else => (Anchor.start, x.from)
   }
 
-  name =
-    text(placed.label.name.lines, :label, Point { x: at, y: placed.rect.y.from }, anchor, ink.color)
-  "<g class=\"label\">{name}</g>\n"
+  (name, tags, top) = (placed.label.name, placed.label.tags, placed.rect.y.from)
+  var blocks: List<Html> = [text(name.lines, :label, Point { x: at, y: top }, anchor, ink.color)]
+  if placed.label.is_marked() {
+    below = Point { x: at, y: top + name.height }
+    blocks.push(text(tags.lines, :label, below, anchor, Ink.difference.color))
+  }
+
+  "<g class=\"label\">{blocks}</g>\n"
+}
+
+pub fn mark(placed: Mark) -> Html {
+  shape: Html = match placed {
+    :ring(at) => "<circle cx=\"{at.x}\" cy=\"{at.y}\" r=\"9\"/>"
+    :stub(start, cross) => """
+      <path d="M{pair(start)} L{pair(cross)}" stroke-dasharray="4 3"/><path d="M{pair(cross)} m-5,-5 l10,10 m0,-10 l-10,10"/>
+      """
+  }
+
+  "<g class=\"mark\" fill=\"none\" stroke=\"{Ink.difference.color}\" stroke-width=\"2\">{shape}</g>\n"
 }
 
 pub type Anchor = start | middle | end

@@ -2,20 +2,27 @@
 import ./book { Book, Sheet }
 import ./geometry { Axis }
 import ./lettering { Block }
+import ./numbering { Node }
 import ./routes
 
 const label_width = 100
 const title_width = 150
 
-pub data Label { name: Block }
+// `tags` goes below the name, and lists the differences that the arrow is part of.
+pub data Label { name: Block, tags: Block }
+
+pub fn Label.is_marked(self) -> Bool { not @tags.lines.is_empty() }
 
 pub fn Label.extent(self, axis: Axis) -> Int {
-  if axis is :x { @name.width } else { @name.height }
+  if axis is :x { max(@name.width, @tags.width) } else { @name.height + @tags.height }
 }
 
-pub data Caption { title: Block, number: Text }
+// `warning` counts the differences from the box's detail sheet. It shares a row with the number.
+pub data Caption { title: Block, number: Text, warning: Text? }
 
-pub fn Caption.width(self) -> Int { max(@title.width, lettering.width(@number, :label)) }
+pub fn Caption.width(self) -> Int {
+  max(@title.width, lettering.width("{@warning else ""}    {@number}", :label))
+}
 
 pub data Labels {
   captions: List<Caption>,  // One for each box.
@@ -24,20 +31,37 @@ pub data Labels {
 }
 
 pub fn Labels.new(book: Book, sheet: Sheet) -> Labels {
-  captions = sheet.boxes.map(box => Caption {
-    title: lettering.wrap(book.activity(box).title, :title, title_width),
-    number: box.number(),
-  })
-
   var at_ports = List<Label?>()
   for id, is_named in named_ports(sheet) {
-    at_ports.push(if is_named { label(sheet.wiring.ports[id].arrow.name) } else { none })
+    port = sheet.wiring.ports[id]
+    tags = book.tags_at_box(sheet.boxes[port.box], port.arrow)
+    at_ports.push(if is_named or not tags.is_empty() { label(port.arrow.name, tags) } else { none })
   }
 
-  Labels { captions, at_ports, at_edge: sheet.wiring.outside.map(edge => label(edge.arrow.name)) }
+  Labels {
+    captions: sheet.boxes.map(box => caption(book, box)),
+    at_ports,
+    at_edge: sheet.wiring.outside.map(
+      edge => label(edge.arrow.name, book.tags_at_edge(sheet, edge))
+    ),
+  }
 }
 
-fn label(name: Str) -> Label { Label { name: lettering.wrap(name, :label, label_width) } }
+fn caption(book: Book, box: Node) -> Caption {
+  count = book.findings_below(box).size
+  Caption {
+    title: lettering.wrap(book.activity(box).title, :title, title_width),
+    number: box.number(),
+    warning: if count > 0 { count.with_noun("difference", "differences") } else { none },
+  }
+}
+
+fn label(name: Str, tags: [Text]) -> Label {
+  Label {
+    name: lettering.wrap(name, :label, label_width),
+    tags: lettering.wrap(tags.join(", "), :label, label_width),
+  }
+}
 
 // A line is named where it starts, and again wherever a bundle changes its name. An output that
 // only runs straight to the edge is named just there.

@@ -5,6 +5,29 @@ fn labels_on(source: Str) -> Labels {
   Labels.new(book, book.details[outline.top])
 }
 
+test "a difference is tagged on the box and on its detail sheet" {
+  book = Book.new(outline.parse("""
+    bundle kit: tube, clamp, cap
+    - Top
+      input: kit
+      rule: plan
+      - A
+        input: tube
+        rule: plan
+        output: scrap
+    """))
+
+  above = Labels.new(book, book.overview)
+  expect above.at_ports.map(at_port => at_port?.tags.lines) == [["D1, D2"], none]
+  expect above.captions[0].warning == "3 differences"
+  expect not above.at_edge.any(found => found.is_marked())
+
+  below = Labels.new(book, book.details[outline.top])
+  expect below.at_edge.map(found => (found.name.lines + found.tags.lines).join(" "))
+    == ["tube", "plan", "scrap D3", "clamp D1", "cap D2"]
+  expect below.captions[0].warning is none
+}
+
 test "a line is named where it starts, and where a bundle changes its name" {
   labels = labels_on("""
     bundle kit: tube, clamp

@@ -42,6 +42,7 @@ fn thousandths(text: Str) -> Int {
 
 // A word is never split, so the block is wider than `max_width` if one of its words is.
 pub fn wrap(text: Str, style: Style, max_width: Int) -> Block {
+  if text.is_empty() { return Block { lines: [], width: 0, height: 0 } }
   lines =
     wrapping.at_spaces(text, F64(max_width * 1000 / style.size), word => F64(thousandths(word)))
   Block {

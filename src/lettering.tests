@@ -7,5 +7,6 @@ test "widths follow the letters" {
 test "text wraps at spaces, and a long word stays whole" {
   expect wrap("Device master record", :label, 100)
     == Block { lines: ["Device master", "record"], width: 84, height: 30 }
+  expect wrap("", :label, 100) == Block { lines: [], width: 0, height: 0 }
   expect wrap("Electroencephalograph", :label, 100).width > 100
 }

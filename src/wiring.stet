@@ -12,7 +12,8 @@ pub data Port { box: Size, arrow: Arrow }
 // An output that reaches another box on the sheet.
 pub data Link { from: PortId, to: PortId }
 
-// An arrow between the edge of the sheet and these ports.
+// An arrow between the edge of the sheet and these ports. One that was lost on the way down from
+// the parent box has no ports.
 pub data Outside { arrow: Arrow, ports: List<PortId> }
 
 pub data Wiring { ports: List<Port>, links: List<Link>, outside: List<Outside> }
