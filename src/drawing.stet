@@ -20,6 +20,7 @@ pub table Ink | color: Str {
 }
 
 pub const link_color = "#0b57d0"
+pub const muted_color = "#566272"
 const corner_radius = 7
 const head_length = 11
 
@@ -84,7 +85,7 @@ pub fn arrow(points: [Point], ink: Ink, tooltip: Str) -> Html {
   (dx, dy) = ((tip.y - base.y).abs().sign() * 4, (tip.x - base.x).abs().sign() * 4)
   head = "{pair(tip)} {base.x - dx},{base.y - dy} {base.x + dx},{base.y + dy}"
   """
-    <g class="arrow"><title>{tooltip}</title><path d="{path}" fill="none" stroke="{ink.color}" stroke-width="1.6"/><polygon points="{head}" fill="{ink.color}"/></g>
+    <g class="arrow"><title>{tooltip}</title><path d="{path}" fill="none" stroke="{ink.color}" stroke-width="2"/><polygon points="{head}" fill="{ink.color}"/></g>
 
     """
 }
@@ -104,7 +105,7 @@ fn box(book: Book, node: Node, placed: PlacedBox) -> Html {
   has_detail = book.details.has(node.id)
   title_at = Point { x: x.middle(), y: y.middle() - (title.height + number_height / 2) / 2 }
   number_at = Point { x: x.to - caption_padding, y: y.to - number_height - 2 }
-  (fill, number_color) = if has_detail { ("#e4eefc", link_color) } else { ("#f7f8fa", "#566272") }
+  (fill, number_color) = if has_detail { ("#e4eefc", link_color) } else { ("#f7f8fa", muted_color) }
   var words: List<Html> = [
     text(title.lines, :title, title_at, :middle, Ink.plain.color),
     text([placed.caption.number], :label, number_at, :end, number_color),

@@ -3,12 +3,13 @@ import markup
 import ./book { Book, Sheet, file_name, overview_number }
 import ./diagram { Diagram }
 import ./drawing { Ink, link_color }
+import ./footer { Footer }
 import ./geometry { Point }
 import ./lettering
 import ./numbering { Node }
 
 const margin = 32
-const smallest_width = 820
+const smallest_width = 900
 const header_height = 104
 const frame_padding = 20
 
@@ -31,7 +32,9 @@ fn render(book: Book, sheet: Sheet) -> Page {
   text_width = max(lettering.width(heading, :heading), lettering.width(subheading, :note))
   inner_width = max(max(smallest_width, text_width), diagram.width + 2 * frame_padding)
   frame_height = diagram.height + 2 * frame_padding
-  (width, height) = (inner_width + 2 * margin, header_height + frame_height + margin)
+  footer = Footer.new(book, sheet, inner_width)
+  footer_top = header_height + frame_height + frame_padding
+  (width, height) = (inner_width + 2 * margin, footer_top + footer.height + margin)
   offset = "translate({(width - diagram.width) / 2} {header_height + frame_padding})"
 
   svg: Html = """
@@ -42,6 +45,8 @@ fn render(book: Book, sheet: Sheet) -> Page {
     <rect x="{margin}" y="{header_height}" width="{inner_width}" height="{frame_height}" fill="none" stroke="#b9c1cc"/>
     <g class="diagram" transform="{offset}">
     {drawing.draw(book, sheet, diagram)}</g>
+    <g class="footer" transform="translate({margin} {footer_top})">
+    {footer.parts}</g>
     </svg>
 
     """

@@ -12,6 +12,18 @@ test "each activity with steps has a sheet, which is linked both ways" {
   expect pages[2].svg.contains("<title>A2 · Build</title>")
 }
 
+test "a difference and its bundle are spelled out on both sheets" {
+  pages = pages_of(
+    "bundle Kit: Tube, Cap\nbundle Spares: Fuse\n- Make\n input: Kit\n - Cut\n  input: Tube"
+  )
+  for page in pages {
+    expect page.svg.contains(
+      "D1: The input &quot;Cap&quot; on box A0 disappears on its detail sheet."
+    )
+    expect page.svg.contains("Bundle: Kit = Tube + Cap") and not page.svg.contains("Spares")
+  }
+}
+
 test "names can't add markup" {
   svg = pages_of("- <script>\n input: R&D</text>")[0].svg
   expect not svg.contains("<script>") and svg.contains("R&amp;D&lt;/text&gt;")
