@@ -3,6 +3,7 @@ import cli
 import io
 import system
 import ./book { Book }
+import ./folder
 import ./outline
 import ./page
 import ./report
@@ -34,9 +35,12 @@ fn read_book(path: Path) -> Book {
   Book.new(process)
 }
 
-fn save_sheets(sheets: Book, folder: Path) {
-  io.make_folders(folder)
-  for sheet in page.render_all(sheets) { io.save("{folder}/{sheet.file_name}", sheet.svg) }
+fn save_sheets(sheets: Book, out: Path) {
+  folder.replace_sheets(out, page.render_all(sheets)) catch folder.InTheWay(found) {
+    message =
+      "the folder's {found.file_name} isn't a sheet from this program, so nothing was written"
+    fail Stop { exit_code: lost_output, message }
+  }
 }
 
 fn print_report(sheets: Book, preface: Str) -> u8 {

@@ -1,5 +1,5 @@
 // These tests run the real main on a simulated machine.
-import server/scenarios { CommandResult, read_file, run_command }
+import server/scenarios { CommandResult, check_concurrent, read_file, run_command, write_file }
 
 fn with_list(source: Str, scene: fn()) {
   scenarios.run(main, autostart: false, files: [("list", source)], scene)
@@ -57,5 +57,56 @@ test "draw writes a file for each sheet" with scenarios {
     expect read_file("out/A-0.svg") is some(overview) and overview.contains("Make")
     expect read_file("out/A0.svg") is some(detail) and detail.contains("Build")
     expect run_command("draw list -o list/out").exit_code == 3
+  })
+}
+
+const nested = "- Make\n  - Build\n    - Glue\n"
+
+test "old sheets are removed, and other files are kept" with scenarios {
+  with_list(nested, () => {
+    expect run_command("draw list -o out").exit_code == 0
+    old_sheet = read_file("out/A1.svg") else panic("Build has a sheet")
+    write_file("out/A1 approved.svg", old_sheet)
+    write_file("out/A7.svg", "<svg/>")
+
+    write_file("list", "- Make\n  - Cut\n  - Build\n    - Glue\n")
+    expect run_command("draw list -o out").exit_code == 0
+    expect read_file("out/A1.svg") is none and read_file("out/A2.svg") is not none
+    expect read_file("out/A1 approved.svg") == old_sheet and read_file("out/A7.svg") == "<svg/>"
+  })
+}
+
+test "nothing changes if a file is in the way, or the list is wrong" with scenarios {
+  with_list("- Old\n  - Step\n", () => {
+    expect run_command("draw list -o out").exit_code == 0
+    before = read_file("out/A0.svg")
+    write_file("out/A1.svg", nested)
+    expect run_command("draw out/A1.svg -o out") == CommandResult {
+      exit_code: 3,
+      stderr: "sheets: the folder's A1.svg isn't a sheet from this program, so nothing was written\n",
+    }
+
+    write_file("list", "nonsense")
+    expect run_command("draw list -o out").exit_code == 2
+    expect read_file("out/A0.svg") == before and read_file("out/A1.svg") == nested
+  })
+}
+
+test "two runs into one folder take turns" with scenarios {
+  with_list(nested, () => {
+    write_file("other", "- Make\n  - Cut\n  - Pack\n    - Seal\n")
+    check_concurrent("draw list -o out", "draw other -o out")
+  })
+}
+
+test "a run that's cut short never leaves old sheets beside new ones" with scenarios {
+  with_list("- Old\n  - Old step\n    - Old detail\n", () => {
+    expect run_command("draw list -o out").exit_code == 0
+    write_file("list", "- New\n  - New step\n    - New detail\n")
+    simulate(() => { _ = run_command("draw list -o out") })
+
+    left = ["A-0", "A0", "A1"].filter_map(number => read_file("out/{number}.svg"))
+    expect left.all(svg => svg.contains("Old")) or left.all(svg => svg.contains("New"))
+    expect run_command("draw list -o out").exit_code == 0
   })
 }

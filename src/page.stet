@@ -13,6 +13,9 @@ const smallest_width = 900
 const header_height = 104
 const frame_padding = 20
 
+// Tells a later run that it may replace this file.
+pub const signature = "Drawn by Four Sided Process Sheets"
+
 pub data Page { file_name: Text, svg: Text }
 
 pub fn render_all(book: Book) -> List<Page> {
@@ -40,6 +43,7 @@ fn render(book: Book, sheet: Sheet) -> Page {
   svg: Html = """
     <svg xmlns="http://www.w3.org/2000/svg" viewBox="0 0 {width} {height}" font-family="Helvetica, Arial, 'Liberation Sans', sans-serif">
     <title>{heading}</title>
+    <desc>{signature}</desc>
     <rect width="{width}" height="{height}" fill="#fff"/>
     {header(sheet, heading, subheading)}
     <rect x="{margin}" y="{header_height}" width="{inner_width}" height="{frame_height}" fill="none" stroke="#b9c1cc"/>
