@@ -18,9 +18,32 @@ expect_text() {
   grep -qF -- "$2" "$1" || { echo "expected '$2' in $1, but got: $(cat "$1")"; exit 1; }
 }
 
-printf -- '- Make\n  - Build\n' > list
-expect_exit 0 "$PROGRAM" check list
-expect_text out Build
+example=$(dirname "$0")/../examples/pump.txt
+expect_exit 1 "$PROGRAM" draw "$example" -o pump
+cat > expected <<'END'
+D1 (line 19): The equipment "X-ray station" on detail sheet A2 isn't on its box.
+D2 (line 47): The rule "Label artwork" on box A4 disappears on its detail sheet.
+4 sheets, 2 differences
+END
+diff expected out
+test "$(LC_ALL=C ls pump | tr '\n' ' ')" = "A-0.svg A0.svg A2.svg A4.svg "
+
+expect_exit 1 "$PROGRAM" check "$example"
+expect_text out '    A4.3 Review records and release'
+
+# A chain of 20,000 steps on one sheet, listed backward.
+awk 'BEGIN {
+  print "- Top\n  input: part 0\n  rule: plan\n  output: part 20000"
+  for (i = 20000; i > 0; i--)
+    print "  - Step " i "\n    input: part " i - 1 "\n    rule: plan\n    output: part " i
+}' > long
+expect_exit 0 "$PROGRAM" draw long -o chain
+expect_text chain/A0.svg 'A19999 output: part 19999 → A20000 input: part 19999'
+
+# A number that's too long for a file's name fails before any old sheet is removed.
+awk 'BEGIN { for (i = 0; i < 200; i++) { print indent "- Step"; indent = indent " " } }' > deep
+expect_exit 3 "$PROGRAM" draw deep -o pump
+expect_text pump/A4.svg 'Test and release'
 
 expect_exit 2 "$PROGRAM" check missing
 expect_text err 'no such file or folder'
