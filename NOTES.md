@@ -14,3 +14,17 @@
 5. An arrow only runs backward if it's part of a loop. Then it goes over the row to a rule, and under the row to an input or equipment.
 6. I can read everything: no line runs through a box or a label, and no labels overlap.
 7. No file of mine is replaced or removed, apart from sheets that this program drew.
+
+## Other rules that a user would notice
+- A role may be written in the plural or with capitals, as a bullet (`- input: Parts`), or on several lines. `*` is a bullet too.
+- A line of arrows belongs to the nearest activity above it that's indented less, even after that activity's steps.
+- A comment takes a whole line, so `#` can be part of a name.
+- A name is shown as it was first spelled, and an arrow that's listed twice in one role is drawn once.
+- A bundle may be declared anywhere, and holds for the whole list. One that's declared twice, or is inside itself, is refused.
+- Reading stops at the first mistake. Control characters and marks that change the direction of text are mistakes.
+- An activity with no steps has nothing to disagree with, and no role is required of any activity.
+- A bundle crosses a sheet's edge as one arrow, unless only some of its parts cross or match. Then each part that crosses is drawn by itself.
+- Differences are counted by plain arrow, so a bundle of three that disappears is three differences.
+- A line is named where it starts, and again where a bundle changes its name or a difference is marked. An output that only runs straight to the edge is named there.
+- A sheet grows to fit its boxes, and a word is never split. There's no limit on steps, but a sheet's number has to fit in a file's name, which allows about 120 levels.
+- If a file that isn't a sheet has a name that a sheet needs, nothing is written.
