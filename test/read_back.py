@@ -1,59 +1,16 @@
 #!/usr/bin/env python3
-"""Draws random processes with $PROGRAM, and reads the SVG files back as a person would.
-
-The model here follows SPEC.md and README.md, and shares nothing with the program.
+"""Draws processes with $PROGRAM, reads the SVG files back as a person would, and compares them with
+model.py.
 """
 import os
-import random
 import re
 import subprocess
 import xml.etree.ElementTree as xml
+from pathlib import Path
 
-ROLES = ["input", "rule", "output", "equipment"]
+from model import Process, random_list
+
 HEADINGS = {"input": (1, 0), "rule": (0, 1), "output": (1, 0), "equipment": (0, -1)}
-
-
-class Process:
-    def __init__(self, seed):
-        self.random = random.Random(seed)
-        self.names = ["a", "R&D <notes>", "Work order", "Lötpaste", "A rather long name for it", "f"]
-        self.bundles, self.lines = {}, []
-        for number in range(self.random.randrange(4)):
-            members = self.random.sample(self.names, self.random.randint(1, 3))
-            self.bundles[f"Kit {number}"] = members
-            self.lines.append(f"bundle Kit {number}: {', '.join(members)}")
-            self.names.append(f"Kit {number}")
-        self.top = self.add_activity(0)
-
-    def add_activity(self, depth):
-        title = f"Job {len(self.lines)}"
-        self.lines.append(f"{'  ' * depth}- {title}")
-        arrows = [(role, name) for role in ROLES
-                  for name in self.random.sample(self.names, self.random.randrange(3))]
-        self.lines += [f"{'  ' * depth}  {role}: {name}" for role, name in arrows]
-        count = self.random.choice([[1, 3, 5, 12], [0, 0, 2, 4], [0, 0, 0, 2], [0]][depth])
-        return {"title": title, "arrows": arrows,
-                "steps": [self.add_activity(depth + 1) for _ in range(count)]}
-
-    def parts(self, name):
-        return set().union(*map(self.parts, self.bundles[name])) if name in self.bundles else {name}
-
-    def plain(self, arrows):
-        return {(role, part) for role, name in arrows for part in self.parts(name)}
-
-    def crossing(self, parent, steps, step):
-        """The plain arrows of a step that come from outside its sheet, or go there."""
-        others = self.plain(arrow for other in steps if other is not step for arrow in other["arrows"])
-        return {(role, name) for role, name in self.plain(step["arrows"])
-                if (role, name) in self.plain(parent["arrows"])
-                or not any(found == name and (its_role == "output") != (role == "output")
-                           for its_role, found in others)}
-
-    def differences(self, activity):
-        """The lost and the added arrows."""
-        steps, on_box = activity["steps"], self.plain(activity["arrows"])
-        on_sheet = set().union(*(self.crossing(activity, steps, step) for step in steps))
-        return (on_box - on_sheet, on_sheet - on_box) if steps else (set(), set())
 
 
 def words(element):
@@ -181,18 +138,22 @@ def count_differences(process, activity):
     return own + sum(count_differences(process, step) for step in activity["steps"])
 
 
-for seed in range(int(os.environ.get("SEEDS", 120))):
-    process = Process(seed)
-    with open("list", "w", encoding="utf-8") as file:
-        file.write("\n".join(process.lines))
+def check_list(source):
+    process = Process(source)
+    Path("list").write_text(source, encoding="utf-8")
     run = subprocess.run([os.environ["PROGRAM"], "draw", "list", "-o", "out"], capture_output=True, encoding="utf-8")
     report = re.findall(r'(D\d+) .*?The (\w+) "(.*)" on (box|detail sheet) (\S+)', run.stdout)
     tags = {(number, "lost" if place == "box" else "added", (role, name)): tag
             for tag, role, name, place, number in report}
+    assert len(report) == len(set(tags.values())) == count_differences(process, process.top)
+    assert (run.returncode, run.stderr) == (1 if tags else 0, "")
+    assert sorted(check_sheet(process, "A-0", process.top, [], tags)) == sorted(os.listdir("out"))
+
+
+example = (Path(__file__).parent.parent / "examples/pump.txt").read_text(encoding="utf-8")
+for source in [example, *map(random_list, range(int(os.environ.get("SEEDS", 120))))]:
     try:
-        assert len(report) == len(set(tags.values())) == count_differences(process, process.top)
-        assert (run.returncode, run.stderr) == (1 if tags else 0, "")
-        assert sorted(check_sheet(process, "A-0", process.top, [], tags)) == sorted(os.listdir("out"))
+        check_list(source)
     except Exception:
-        print(f"seed {seed} failed, with this list:", *process.lines, sep="\n")
+        print("This list failed:", source, sep="\n")
         raise

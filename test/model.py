@@ -1,0 +1,64 @@
+"""What the sheets should show for a list. It follows SPEC.md, README.md and NOTES.md, and shares
+nothing with the program.
+"""
+import random
+
+ROLES = ["input", "rule", "output", "equipment"]
+
+
+def random_list(seed):
+    """Uses few names, so that forks, joins and loops are common."""
+    draw, lines = random.Random(seed), []
+    names = ["a", "R&D <notes>", "Work order", "Lötpaste", "A rather long name for it", "f"]
+    for number in range(draw.randrange(4)):
+        lines.append(f"bundle Kit {number}: {', '.join(draw.sample(names, draw.randint(1, 3)))}")
+        names.append(f"Kit {number}")
+
+    def add_activity(depth):
+        lines.append(f"{'  ' * depth}- Job {len(lines)}{' with more to say' * (len(lines) % 4)}")
+        lines.extend(f"{'  ' * depth}  {role}: {name}"
+                     for role in ROLES for name in draw.sample(names, draw.randrange(3)))
+        for _ in range(draw.choice([[1, 3, 5, 12], [0, 0, 2, 4], [0, 0, 0, 2], [0]][depth])):
+            add_activity(depth + 1)
+
+    add_activity(0)
+    return "\n".join(lines)
+
+
+class Process:
+    def __init__(self, source):
+        """Reads a list that's indented by twos, and has no quotes and one spelling of each name."""
+        self.bundles, latest = {}, {}
+        for number, line in enumerate(source.split("\n"), 1):
+            content = line.lstrip()
+            depth = (len(line) - len(content)) // 2
+            before, _, listed = content.partition(": ")
+            if content.startswith("- "):
+                latest[depth] = {"title": content[2:], "line": number, "arrows": [], "steps": []}
+                if depth > 0:
+                    latest[depth - 1]["steps"].append(latest[depth])
+            elif content.startswith("bundle "):
+                self.bundles[before[len("bundle "):]] = listed.split(", ")
+            elif before in ROLES:
+                latest[depth - 1]["arrows"] += [(before, name) for name in listed.split(", ")]
+        self.top = latest[0]
+
+    def parts(self, name):
+        return set().union(*map(self.parts, self.bundles[name])) if name in self.bundles else {name}
+
+    def plain(self, arrows):
+        return {(role, part) for role, name in arrows for part in self.parts(name)}
+
+    def crossing(self, parent, steps, step):
+        """The plain arrows of a step that come from outside its sheet, or go there."""
+        others = self.plain(arrow for other in steps if other is not step for arrow in other["arrows"])
+        return {(role, name) for role, name in self.plain(step["arrows"])
+                if (role, name) in self.plain(parent["arrows"])
+                or not any(found == name and (its_role == "output") != (role == "output")
+                           for its_role, found in others)}
+
+    def differences(self, activity):
+        """The lost and the added arrows."""
+        steps, on_box = activity["steps"], self.plain(activity["arrows"])
+        on_sheet = set().union(*(self.crossing(activity, steps, step) for step in steps))
+        return (on_box - on_sheet, on_sheet - on_box) if steps else (set(), set())
