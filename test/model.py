@@ -4,6 +4,7 @@ nothing with the program.
 import random
 
 ROLES = ["input", "rule", "output", "equipment"]
+WITH_ARTICLE = {"input": "an input", "rule": "a rule", "output": "an output", "equipment": "equipment"}
 
 
 def random_list(seed):
@@ -34,7 +35,7 @@ class Process:
             depth = (len(line) - len(content)) // 2
             before, _, listed = content.partition(": ")
             if content.startswith("- "):
-                latest[depth] = {"title": content[2:], "line": number, "arrows": [], "steps": []}
+                latest[depth] = {"title": content[2:], "line": number, "depth": depth, "arrows": [], "steps": []}
                 if depth > 0:
                     latest[depth - 1]["steps"].append(latest[depth])
             elif content.startswith("bundle "):
@@ -62,3 +63,16 @@ class Process:
         steps, on_box = activity["steps"], self.plain(activity["arrows"])
         on_sheet = set().union(*(self.crossing(activity, steps, step) for step in steps))
         return (on_box - on_sheet, on_sheet - on_box) if steps else (set(), set())
+
+    def sentence(self, activity, number, kind, arrow):
+        role, name = arrow
+        if kind == "added":
+            return f'The {role} "{name}" on detail sheet {number} isn\'t on its box.'
+        _, added = self.differences(activity)
+        instead = [f", where it's {WITH_ARTICLE[other]} instead" for other in ROLES if (other, name) in added]
+        return f'The {role} "{name}" on box {number} disappears on its detail sheet{"".join(instead[:1])}.'
+
+    def bundles_in(self, names):
+        """The bundles among these names, and those inside them."""
+        return {inner for name in names if name in self.bundles
+                for inner in {name} | self.bundles_in(self.bundles[name])}

@@ -93,13 +93,21 @@ def check_lines(process, parent, steps, boxes, lines):
     check_tracing(lines)
 
 
+def counted(count, noun):
+    return f"{count:,} {noun}{'' if count == 1 else 's'}"
+
+
+def findings_of(process, activities, tags):
+    """The tag, the sentence and the activity's line for each of these activities' differences."""
+    return [(tags[number, kind, arrow], process.sentence(activity, number, kind, arrow), activity["line"])
+            for number, activity in activities.items()
+            for kind, arrows in zip(["lost", "added"], process.differences(activity)) for arrow in arrows]
+
+
 def check_marks(process, own, steps, sheet, tags):
-    """Each difference is tagged beside an arrow that carries it, and is explained in a note."""
+    """Each difference is tagged beside an arrow that carries it."""
     found = {(number, kind, arrow) for number, activity in {**own, **steps}.items()
              for kind, arrows in zip(["lost", "added"], process.differences(activity)) for arrow in arrows}
-    notes = [words(note) for note in sheet.findall(".//g[@class='note']")]
-    assert sorted(note.split(":")[0] for note in notes if note[0] == "D") == sorted(tags[key] for key in found)
-
     marked = [label for label in sheet.findall("g[@class='diagram']/g[@class='label']") if len(label) == 2]
     assert len(marked) == len(sheet.findall("g[@class='diagram']/g[@class='mark']"))
     shown = {(tag, words(label[0])) for label in marked for tag in words(label[1]).split(", ")}
@@ -108,46 +116,93 @@ def check_marks(process, own, steps, sheet, tags):
     assert all(expected[tag] in process.parts(name) for tag, name in shown)
 
 
-def check_sheet(process, number, parent, way_up, tags):
-    """Checks a sheet and those that it links to. Returns the names of their files."""
-    with open(f"out/{number}.svg", encoding="utf-8") as file:
-        sheet = xml.fromstring(file.read().replace(' xmlns="http://www.w3.org/2000/svg"', "", 1))
-    assert sheet.findtext("title") == f"{number} · {parent['title']}"
-    assert [link.get("href") for link in sheet.findall("a")] == way_up
+def check_heading(sheet, number, title, parent_sheet):
+    """The way back up is right on paper as well as on a screen."""
+    heading = f"{number} · {title}"
+    printed = [words(group) for group in sheet.findall("g") if group.get("class") is None]
+    links = [(words(link), link.get("href")) for link in sheet.findall("a")]
+    assert sheet.findtext("title") == heading
+    if parent_sheet:
+        assert printed == [heading]
+        assert links == [(f"↑ Detail of box {number} on sheet {parent_sheet}", f"{parent_sheet}.svg#{number}")]
+    else:
+        assert (printed, links) == ([heading, "Overview of the whole process"], [])
+
+
+def check_captions(process, steps, boxes):
+    """A box has its title and number, and counts its differences if it has any."""
+    for number, step in steps.items():
+        count = sum(map(len, process.differences(step)))
+        assert [words(group) for group in boxes[number].findall("g")] == [
+            step["title"], number, *([counted(count, "difference")] if count else [])]
+
+
+def check_footer(process, activities, sheet, tags):
+    """Each difference and bundle is spelled out, and the key explains each mark."""
+    differences = [f"{tag}: {sentence}" for tag, sentence, _ in findings_of(process, activities, tags)]
+    names = [name for activity in activities.values() for _, name in activity["arrows"]]
+    bundles = [f"Bundle: {name} = {' + '.join(process.bundles[name])}" for name in process.bundles_in(names)]
+    footer = sheet.findall("g[@class='footer']/g")
+    assert sorted(words(note) for note in footer if note.get("class") == "note") == sorted(differences + bundles)
+    assert [words(entry) for entry in footer if entry.get("class") is None] == [
+        "Input (left)", "Rule (top)", "Output (right)", "Equipment (bottom)", "Feedback",
+        *(["No match", "Disappeared"] if differences else [])]
+
+
+def check_sheet(process, number, parent, parent_sheet, tags):
+    """Checks a sheet and those that it links to. Returns their boxes' activities, by number."""
+    svg = Path(f"out/{number}.svg").read_text(encoding="utf-8")
+    sheet = xml.fromstring(svg.replace(' xmlns="http://www.w3.org/2000/svg"', "", 1))
+    check_heading(sheet, number, parent["title"], parent_sheet)
 
     boxes = {box.get("id"): box for box in sheet.findall(".//g[@class='box']")}
-    by_title = {step["title"]: step for step in (parent["steps"] if way_up else [parent])}
+    by_title = {step["title"]: step for step in (parent["steps"] if parent_sheet else [parent])}
     steps = {name: by_title.pop(words(box[1])) for name, box in boxes.items()}
     prefix = "A" if number == "A0" else f"{number}."
-    assert not by_title and all(words(box[2]) == name for name, box in boxes.items())
-    assert list(boxes) == ([f"{prefix}{at + 1}" for at in range(len(boxes))] if way_up else ["A0"])
+    assert not by_title
+    assert list(boxes) == ([f"{prefix}{at + 1}" for at in range(len(boxes))] if parent_sheet else ["A0"])
+    check_captions(process, steps, boxes)
 
+    own = {number: parent} if parent_sheet else {}
     lines = [read_line(group) for group in sheet.findall("g[@class='diagram']/g[@class='arrow']")]
     check_lines(process, parent, steps, boxes, lines)
-    check_marks(process, {number: parent} if way_up else {}, steps, sheet, tags)
+    check_marks(process, own, steps, sheet, tags)
+    check_footer(process, {**own, **steps}, sheet, tags)
 
     links = {link[0].get("id"): link.get("href") for link in sheet.findall("g[@class='diagram']/a")}
     assert links == {name: f"{name}.svg" for name, step in steps.items() if step["steps"]}
-    return [f"{number}.svg"] + [
-        file_name for name in links
-        for file_name in check_sheet(process, name, steps[name], [f"{number}.svg#{name}"], tags)]
+    numbered = {}
+    for name, step in steps.items():
+        numbered[name] = step
+        if name in links:
+            numbered.update(check_sheet(process, name, step, number, tags))
+    return numbered
 
 
-def count_differences(process, activity):
-    own = sum(map(len, process.differences(activity)))
-    return own + sum(count_differences(process, step) for step in activity["steps"])
+def run_program(*arguments):
+    run = subprocess.run([os.environ["PROGRAM"], *arguments], capture_output=True, encoding="utf-8")
+    assert run.stderr == "", run.stderr
+    return run.returncode, run.stdout
 
 
 def check_list(source):
     process = Process(source)
     Path("list").write_text(source, encoding="utf-8")
-    run = subprocess.run([os.environ["PROGRAM"], "draw", "list", "-o", "out"], capture_output=True, encoding="utf-8")
-    report = re.findall(r'(D\d+) .*?The (\w+) "(.*)" on (box|detail sheet) (\S+)', run.stdout)
-    tags = {(number, "lost" if place == "box" else "added", (role, name)): tag
-            for tag, role, name, place, number in report}
-    assert len(report) == len(set(tags.values())) == count_differences(process, process.top)
-    assert (run.returncode, run.stderr) == (1 if tags else 0, "")
-    assert sorted(check_sheet(process, "A-0", process.top, [], tags)) == sorted(os.listdir("out"))
+    exit_code, report = run_program("draw", "list", "-o", "out")
+    tags = {(number, "lost" if place == "box" else "added", (role, name)): tag for tag, role, name, place, number
+            in re.findall(r'(D\d+) .*?The (\w+) "(.*)" on (box|detail sheet) (\S+)', report)}
+    numbered = check_sheet(process, "A-0", process.top, None, tags)
+    sheets = ["A-0"] + [number for number, activity in numbered.items() if activity["steps"]]
+    assert sorted(os.listdir("out")) == sorted(f"{number}.svg" for number in sheets)
+
+    # What both commands print agrees with the sheets.
+    findings = sorted(findings_of(process, numbered, tags), key=lambda finding: int(finding[0][1:]))
+    assert [tag for tag, _, _ in findings] == [f"D{at + 1}" for at in range(len(findings))]
+    assert exit_code == (1 if findings else 0)
+    assert report.splitlines() == [f"{tag} (line {line}): {sentence}" for tag, sentence, line in findings] + [
+        f"{counted(len(sheets), 'sheet')}, {counted(len(findings), 'difference')}"]
+    index = "".join(f"{'  ' * activity['depth']}{number} {activity['title']}\n" for number, activity in numbered.items())
+    assert run_program("check", "list") == (exit_code, f"{index}\n{report}")
 
 
 example = (Path(__file__).parent.parent / "examples/pump.txt").read_text(encoding="utf-8")
