@@ -2,6 +2,7 @@
 """Draws processes with $PROGRAM, reads the SVG files back as a person would, and compares them with
 model.py.
 """
+import math
 import os
 import re
 import subprocess
@@ -9,28 +10,10 @@ import xml.etree.ElementTree as xml
 from pathlib import Path
 
 from model import Process, random_list
+from picture import around, heading, points, read_line, seen_from, text_area, words
 
 HEADINGS = {"input": (1, 0), "rule": (0, 1), "output": (1, 0), "equipment": (0, -1)}
-
-
-def words(element):
-    return " ".join(text.text for text in element.iter("text"))
-
-
-def points(text):
-    return [(int(x), int(y)) for x, y in re.findall(r"(-?\d+),(-?\d+)", text)]
-
-
-def heading(a, b):
-    return ((b[0] > a[0]) - (b[0] < a[0]), (b[1] > a[1]) - (b[1] < a[1]))
-
-
-def read_line(group):
-    """Returns a line's two ends, each as (box or "outside", role, name), and its corners."""
-    ends = [re.fullmatch(r"(\S+) (\w+): (.*)", end).groups() for end in group.findtext("title").split(" → ")]
-    path = group.find("path").get("d")
-    corners = points(" ".join(re.findall(r"[MQ](\S+)", path)))
-    return ends[0], ends[1], corners + points(group.find("polygon").get("points"))[:1]
+RED = "#d01c1c"
 
 
 def check_side(rect, role, point, direction):
@@ -104,16 +87,87 @@ def findings_of(process, activities, tags):
             for kind, arrows in zip(["lost", "added"], process.differences(activity)) for arrow in arrows]
 
 
-def check_marks(process, own, steps, sheet, tags):
-    """Each difference is tagged beside an arrow that carries it."""
-    found = {(number, kind, arrow) for number, activity in {**own, **steps}.items()
-             for kind, arrows in zip(["lost", "added"], process.differences(activity)) for arrow in arrows}
-    marked = [label for label in sheet.findall("g[@class='diagram']/g[@class='label']") if len(label) == 2]
-    assert len(marked) == len(sheet.findall("g[@class='diagram']/g[@class='mark']"))
-    shown = {(tag, words(label[0])) for label in marked for tag in words(label[1]).split(", ")}
-    expected = {tags[key]: key[2][1] for key in found if key[0] in own or key[1] == "lost"}
-    assert {tag for tag, _ in shown} == set(expected)
-    assert all(expected[tag] in process.parts(name) for tag, name in shown)
+def read_ends(lines):
+    """Returns where each line's end is. An outside arrow's lines all cross the edge at one point."""
+    ends = {}
+    for source, target, corners in lines:
+        for end, point in [(source, corners[0]), (target, corners[-1])]:
+            assert ends.setdefault(end, point) == point, f"{end} is in two places"
+    return ends
+
+
+def read_stubs(diagram):
+    """Returns an end for each dashed stub, which points in from the side of its role."""
+    sides = {(1, 0): "input", (0, 1): "rule", (-1, 0): "output", (0, -1): "equipment"}
+    stubs = {}
+    for number, mark in enumerate(diagram.findall("g[@class='mark'][path]")):
+        dashes, cross = mark
+        start, stop = points(dashes.get("d"))
+        assert dashes.get("stroke-dasharray") and points(cross.get("d"))[0] == stop
+        stubs["stub", sides[heading(start, stop)], number] = start
+    return stubs
+
+
+def is_beside(area, end, point):
+    """A label at the edge is just past its line's end. One at a box is above or right of its line."""
+    ahead, low, high = seen_from(point, end[1], area)
+    if end[0] in ["outside", "stub"]:
+        return 0 < ahead < 25 and abs(low + high) / 2 < 3
+    return 0 < ahead < 25 and 0 < (-high if end[1] in ["input", "output"] else low) < 10
+
+
+def read_labels(diagram, ends):
+    """Returns the name and the tags at each end, going only by where the text is."""
+    labels = {}
+    for label in diagram.findall("g[@class='label']"):
+        area = text_area(label)
+        owners = [end for end, point in ends.items() if is_beside(area, end, point)]
+        assert len(owners) == 1 and owners[0] not in labels, f"{words(label)} is beside {owners}"
+        name, *tags = label
+        assert all(group.get("fill") == RED for group in tags)
+        labels[owners[0]] = (words(name), sorted(tag for group in tags for tag in words(group).split(", ")))
+    return labels
+
+
+def expected_labels(process, own, steps, lines, tags):
+    """A line is named where it starts, at the edge, where its name changes and where it's marked."""
+    def tags_at(end):
+        place, role, name = end
+        kind, activities = ("added", own) if place == "outside" else ("lost", {place: steps[place]})
+        return sorted(tags[number, kind, arrow] for number, activity in activities.items()
+                      for arrow in process.plain([(role, name)]) & process.differences(activity)[kind == "added"])
+
+    labels = {}
+    for source, target, corners in lines:
+        is_renamed = source[2] != target[2]
+        only_runs_to_edge = target[0] == "outside" and len(corners) == 2 and not is_renamed
+        for end, is_named in [(source, not only_runs_to_edge), (target, target[0] == "outside" or is_renamed)]:
+            if is_named or tags_at(end):
+                labels[end] = (end[2], tags_at(end))
+    return labels
+
+
+def check_labels_and_marks(process, own, steps, diagram, lines, tags):
+    """Each arrow has its own name beside it, and just those that differ have a tag and a mark."""
+    ends, stubs = read_ends(lines), read_stubs(diagram)
+    labels = read_labels(diagram, {**ends, **stubs})
+    assert sorted((stub[1], *labels.pop(stub)) for stub in stubs) == sorted(
+        (role, name, [tags[number, "lost", (role, name)]])
+        for number, activity in own.items() for role, name in process.differences(activity)[0])
+    assert labels == expected_labels(process, own, steps, lines, tags)
+
+    ringed = []
+    for ring in diagram.findall("g[@class='mark']/circle"):
+        center, radius = (int(ring.get("cx")), int(ring.get("cy"))), int(ring.get("r"))
+        [end] = [end for end, point in ends.items() if math.dist(center, point) < radius]
+        assert seen_from(ends[end], end[1], around([center]))[1] == 0, f"the ring at {end} is off its line"
+        ringed.append(end)
+    assert sorted(ringed) == sorted(end for end, (_, its_tags) in labels.items() if its_tags)
+
+    assert all(mark.get("stroke") == RED for mark in diagram.findall("g[@class='mark']"))
+    for (source, target, _), group in zip(lines, diagram.findall("g[@class='arrow']")):
+        is_added = any(end[0] == "outside" and end in ringed for end in [source, target])
+        assert (group.find("path").get("stroke") == RED) == is_added, (source, target)
 
 
 def check_heading(sheet, number, title, parent_sheet):
@@ -164,12 +218,13 @@ def check_sheet(process, number, parent, parent_sheet, tags):
     check_captions(process, steps, boxes)
 
     own = {number: parent} if parent_sheet else {}
-    lines = [read_line(group) for group in sheet.findall("g[@class='diagram']/g[@class='arrow']")]
+    diagram = sheet.find("g[@class='diagram']")
+    lines = [read_line(group) for group in diagram.findall("g[@class='arrow']")]
     check_lines(process, parent, steps, boxes, lines)
-    check_marks(process, own, steps, sheet, tags)
+    check_labels_and_marks(process, own, steps, diagram, lines, tags)
     check_footer(process, {**own, **steps}, sheet, tags)
 
-    links = {link[0].get("id"): link.get("href") for link in sheet.findall("g[@class='diagram']/a")}
+    links = {link[0].get("id"): link.get("href") for link in diagram.findall("a")}
     assert links == {name: f"{name}.svg" for name, step in steps.items() if step["steps"]}
     numbered = {}
     for name, step in steps.items():
