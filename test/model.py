@@ -58,6 +58,16 @@ class Process:
                 or not any(found == name and (its_role == "output") != (role == "output")
                            for its_role, found in others)}
 
+    def feeds(self, source, target):
+        made = {name for role, name in self.plain(source["arrows"]) if role == "output"}
+        return any(role != "output" and name in made for role, name in self.plain(target["arrows"]))
+
+    def leads_to(self, steps, source, target):
+        reached = [source]
+        for step in reached:
+            reached += [other for other in steps if other not in reached and self.feeds(step, other)]
+        return target in reached
+
     def differences(self, activity):
         """The lost and the added arrows."""
         steps, on_box = activity["steps"], self.plain(activity["arrows"])

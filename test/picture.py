@@ -25,13 +25,50 @@ def read_line(group):
     """Returns a line's two ends, each as (box or "outside", role, name), and its corners."""
     ends = [re.fullmatch(r"(\S+) (\w+): (.*)", end).groups() for end in group.findtext("title").split(" → ")]
     path = group.find("path").get("d")
-    corners = points(" ".join(re.findall(r"[MQ](\S+)", path)))
-    return ends[0], ends[1], corners + points(group.find("polygon").get("points"))[:1]
+    tip, *barbs = points(group.find("polygon").get("points"))
+    corners = points(" ".join(re.findall(r"[MQ](\S+)", path))) + [tip]
+
+    # The ink runs straight from corner to corner, and ends at the middle of its arrowhead's base.
+    drawn = points(path) + [tip]
+    assert [heading(*pair) for pair in zip(drawn, drawn[1:])] == [
+        heading(*pair) for pair in zip(corners, corners[1:]) for _ in range(3)][1:], path
+    assert all(0 in heading(*pair) for pair in zip(corners, corners[1:])), path
+    assert barbs[0] != barbs[1] and tuple((a + b) / 2 for a, b in zip(*barbs)) == drawn[-2]
+    return ends[0], ends[1], corners
 
 
 def around(spots):
     xs, ys = zip(*spots)
     return min(xs), min(ys), max(xs), max(ys)
+
+
+def grown(area, by):
+    return area[0] - by, area[1] - by, area[2] + by, area[3] + by
+
+
+def overlaps(a, b):
+    return a[0] < b[2] and b[0] < a[2] and a[1] < b[3] and b[1] < a[3]
+
+
+def is_inside(inner, outer):
+    return outer[0] <= inner[0] and outer[1] <= inner[1] and inner[2] <= outer[2] and inner[3] <= outer[3]
+
+
+def on_page(area, group):
+    """Where an area is once its group has been moved into place."""
+    offset = re.fullmatch(r"translate\((\d+) (\d+)\)", group.get("transform")).groups()
+    return tuple(edge + int(offset[at % 2]) for at, edge in enumerate(area))
+
+
+def rect_area(rect):
+    left, top, width, height = (int(rect.get(name, 0)) for name in ["x", "y", "width", "height"])
+    return left, top, left + width, top + height
+
+
+def mark_area(mark):
+    if mark[0].tag == "circle":
+        return grown(around([(int(mark[0].get("cx")), int(mark[0].get("cy")))]), int(mark[0].get("r")))
+    return grown(around(points(mark[0].get("d"))), 5)
 
 
 def rows(element):

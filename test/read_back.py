@@ -7,12 +7,15 @@ import os
 import re
 import subprocess
 import xml.etree.ElementTree as xml
+from itertools import combinations
 from pathlib import Path
 
 from model import Process, random_list
-from picture import around, heading, points, read_line, seen_from, text_area, words
+from picture import (around, grown, heading, is_inside, mark_area, on_page, overlaps, points, read_line, rect_area,
+                     rows, seen_from, text_area, words)
 
 HEADINGS = {"input": (1, 0), "rule": (0, 1), "output": (1, 0), "equipment": (0, -1)}
+OPPOSITE = {"input": "output", "rule": "equipment", "output": "input", "equipment": "rule"}
 RED = "#d01c1c"
 
 
@@ -87,6 +90,48 @@ def findings_of(process, activities, tags):
             for kind, arrows in zip(["lost", "added"], process.differences(activity)) for arrow in arrows]
 
 
+def check_flow(process, steps, areas, lines):
+    """Boxes go down the diagonal. Only a loop runs back: over them to a rule, and otherwise under."""
+    numbers = list(steps)
+    assert all(areas[a][2] < areas[b][0] and areas[a][3] < areas[b][1] for a, b in zip(numbers, numbers[1:]))
+    for (source, _, _), (target, role, _), corners in lines:
+        if "outside" not in (source, target):
+            leftward = [a[1] for a, b in zip(corners, corners[1:]) if b[0] < a[0]]
+            if numbers.index(source) < numbers.index(target):
+                assert not leftward
+            else:
+                [y] = leftward
+                assert y < areas[target][1] if role == "rule" else y > areas[source][3]
+                assert process.leads_to(steps.values(), steps[target], steps[source]), "it's not in a loop"
+
+
+def check_legible(sheet, diagram, boxes, lines):
+    """Nothing is drawn over a box or a word, and nothing is outside its box, its frame or the page."""
+    def check_apart(areas):
+        assert not any(overlaps(*pair) for pair in combinations(areas, 2))
+
+    areas = [rect_area(box.find("rect")) for box in boxes.values()]
+    for box, area in zip(boxes.values(), areas):
+        check_apart(rows(box))
+        assert is_inside(text_area(box), area)
+
+    labels = [row for label in diagram.findall("g[@class='label']") for row in rows(label)]
+    marks = [mark_area(mark) for mark in diagram.findall("g[@class='mark']")]
+    pieces = {around(pair) for _, _, corners in lines for pair in zip(corners, corners[1:])}
+    check_apart(areas + labels)
+    check_apart(marks + labels)
+    assert not any(overlaps(piece, solid) for solid in areas + [grown(row, 1) for row in labels] for piece in pieces)
+
+    page, frame = map(rect_area, sheet.findall("rect"))
+    assert sheet.get("viewBox") == " ".join(map(str, page))
+    assert all(is_inside(on_page(area, diagram), frame) for area in [*areas, *labels, *marks, *pieces])
+    footer = sheet.find("g[@class='footer']")
+    parts = [frame] + [on_page(row, footer) for row in rows(footer)] + [
+        row for part in sheet if part.get("class") is None for row in rows(part)]
+    check_apart(parts)
+    assert all(is_inside(part, page) for part in parts)
+
+
 def read_ends(lines):
     """Returns where each line's end is. An outside arrow's lines all cross the edge at one point."""
     ends = {}
@@ -150,6 +195,11 @@ def expected_labels(process, own, steps, lines, tags):
 def check_labels_and_marks(process, own, steps, diagram, lines, tags):
     """Each arrow has its own name beside it, and just those that differ have a tag and a mark."""
     ends, stubs = read_ends(lines), read_stubs(diagram)
+    for end, point in {**ends, **stubs}.items():
+        if end[0] in ["outside", "stub"]:
+            assert all(seen_from(point, OPPOSITE[end[1]], rect_area(rect))[0] > 0
+                       for rect in diagram.iter("rect")), f"{end} isn't past the boxes on its side"
+
     labels = read_labels(diagram, {**ends, **stubs})
     assert sorted((stub[1], *labels.pop(stub)) for stub in stubs) == sorted(
         (role, name, [tags[number, "lost", (role, name)]])
@@ -221,6 +271,8 @@ def check_sheet(process, number, parent, parent_sheet, tags):
     diagram = sheet.find("g[@class='diagram']")
     lines = [read_line(group) for group in diagram.findall("g[@class='arrow']")]
     check_lines(process, parent, steps, boxes, lines)
+    check_flow(process, steps, {name: rect_area(box.find("rect")) for name, box in boxes.items()}, lines)
+    check_legible(sheet, diagram, boxes, lines)
     check_labels_and_marks(process, own, steps, diagram, lines, tags)
     check_footer(process, {**own, **steps}, sheet, tags)
 
