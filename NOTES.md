@@ -26,5 +26,5 @@
 - A bundle crosses a sheet's edge as one arrow, unless only some of its parts cross or match. Then each part that crosses is drawn by itself.
 - Differences are counted by plain arrow, so a bundle of three that disappears is three differences.
 - A line is named where it starts, and again where a bundle changes its name or a difference is marked. An output that only runs straight to the edge is named there.
-- A sheet grows to fit its boxes, and a word is never split. There's no limit on steps, but a sheet's number has to fit in a file's name, which allows about 120 levels.
+- A sheet grows to fit its boxes and its notes, and a word is never split. There's no limit on steps, but a sheet's number has to fit in a file's name, which allows about 120 levels.
 - If a file that isn't a sheet has a name that a sheet needs, nothing is written.

@@ -5,7 +5,8 @@ import ./drawing { Ink }
 import ./geometry { Point }
 import ./lettering
 
-pub data Footer { parts: List<Html> = [], height: Int = 0 }
+// `width` is that of the widest note. A word is never split, so it may be more than was asked for.
+pub data Footer { parts: List<Html> = [], width: Int = 0, height: Int = 0 }
 
 // The footer's top left corner is at 0,0.
 pub fn Footer.new(book: Book, sheet: Sheet, width: Int) -> Footer {
@@ -36,6 +37,7 @@ fn Footer.add_notes(edit self, notes: [Text], ink: Ink, width: Int) {
     block = lettering.wrap(note, :note, width)
     words = drawing.text(block.lines, :note, Point { x: 0, y: @height }, :start, ink.color)
     @parts.push("<g class=\"note\">{words}</g>\n")
+    @width = max(@width, block.width)
     @height += block.height
   }
 }

@@ -33,9 +33,10 @@ fn render(book: Book, sheet: Sheet) -> Page {
   }
 
   text_width = max(lettering.width(heading, :heading), lettering.width(subheading, :note))
-  inner_width = max(max(smallest_width, text_width), diagram.width + 2 * frame_padding)
+  note_width = max(max(smallest_width, text_width), diagram.width + 2 * frame_padding)
+  footer = Footer.new(book, sheet, note_width)
+  inner_width = max(note_width, footer.width)
   frame_height = diagram.height + 2 * frame_padding
-  footer = Footer.new(book, sheet, inner_width)
   footer_top = header_height + frame_height + frame_padding
   (width, height) = (inner_width + 2 * margin, footer_top + footer.height + margin)
   offset = "translate({(width - diagram.width) / 2} {header_height + frame_padding})"

@@ -313,7 +313,13 @@ def check_list(source):
 
 
 example = (Path(__file__).parent.parent / "examples/pump.txt").read_text(encoding="utf-8")
-for source in [example, *map(random_list, range(int(os.environ.get("SEEDS", 120))))]:
+# What random lists don't reach.
+awkward = [
+    "- One box",
+    f"- {'Electroencephalograph' * 9} {'and more ' * 40}here\n  - Step\n    input: {'Wide' * 60}",
+    f"bundle Kit: {'Member' * 40}, a\n- Top\n  rule: Kit",
+]
+for source in [example, *awkward, *map(random_list, range(int(os.environ.get("SEEDS", 120))))]:
     try:
         check_list(source)
     except Exception:
