@@ -22,7 +22,8 @@ const ascii_widths = [
   556, 556, 333, 500, 278, 556, 500, 722, 500, 500, 500, 334, 260, 334, 584,
 ]
 
-// Other scripts get an estimate that's usually too generous.
+// The rest get an estimate that's usually too generous. These are up to a whole em wide.
+const wide_letters = "ÆæŒœ¼½¾—…‰™←→"
 const width_per_column = 800
 
 pub fn width(text: Str, style: Style) -> Int { (thousandths(text) * style.size).ceil_div(1000) }
@@ -32,6 +33,8 @@ fn thousandths(text: Str) -> Int {
   for c in unicode.nfd(text).chars {
     total += if c is ' '..='~' {
       ascii_widths[Int(c) - 32]
+    } else if wide_letters.chars.has(c) {
+      1000
     } else {
       unicode.char_width(c) * width_per_column
     }

@@ -5,7 +5,7 @@ import re
 WIDTHS = {letter: width for width, letters in {
     191: "'", 222: "ijl", 260: "|", 278: " !,./:;I[\\]ft·", 333: "()-`r", 334: "{}", 355: '"', 389: "*", 469: "^",
     500: "Jcksvxyz↑", 556: "#$0123456789?L_abdeghnopquö", 584: "+<=>~", 611: "FTZ", 667: "&ABEKPSVXY",
-    722: "CDHNRUw", 778: "GOQ", 833: "Mm", 889: "%", 944: "W", 1015: "@",
+    722: "CDHNRUw", 778: "GOQ", 833: "Mm", 834: "¼½¾", 889: "%æ", 944: "Wœ", 1000: "ÆŒ—…‰™←→", 1015: "@",
 }.items() for letter in letters}
 
 

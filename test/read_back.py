@@ -11,8 +11,8 @@ from itertools import combinations
 from pathlib import Path
 
 from model import Process, random_list
-from picture import (around, grown, heading, is_inside, mark_area, on_page, overlaps, points, read_line, rect_area,
-                     rows, seen_from, text_area, words)
+from picture import (WIDTHS, around, grown, heading, is_inside, mark_area, on_page, overlaps, points, read_line,
+                     rect_area, rows, seen_from, text_area, words)
 
 HEADINGS = {"input": (1, 0), "rule": (0, 1), "output": (1, 0), "equipment": (0, -1)}
 OPPOSITE = {"input": "output", "rule": "equipment", "output": "input", "equipment": "rule"}
@@ -318,6 +318,7 @@ awkward = [
     "- One box",
     f"- {'Electroencephalograph' * 9} {'and more ' * 40}here\n  - Step\n    input: {'Wide' * 60}",
     f"bundle Kit: {'Member' * 40}, a\n- Top\n  rule: Kit",
+    *(f"- a{letter * 60}\n  output: a{letter * 60}" for letter in WIDTHS if letter not in " ,"),
 ]
 for source in [example, *awkward, *map(random_list, range(int(os.environ.get("SEEDS", 120))))]:
     try:
