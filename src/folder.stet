@@ -32,8 +32,10 @@ fn is_sheet_name(file_name: Str) -> Bool {
   number == "-0" or number.split('.').all(part => part.parse_digits(10) is not none)
 }
 
+// The signature has to be the picture's description, since a file of the user's may quote it. An
+// editor may have added attributes to the opening tag.
 fn is_own_sheet(path: Path) -> Bool {
-  io.stat(path)?.kind == :file and io.read(path).contains(signature)
+  io.stat(path)?.kind == :file and io.read(path).contains(">{signature}</desc>")
 }
 
 expect ["A-0.svg", "A0.svg", "A12.3.svg"].all(name => is_sheet_name(name))

@@ -76,6 +76,18 @@ test "old sheets are removed, and other files are kept" with scenarios {
   })
 }
 
+test "a picture that only quotes the signature isn't taken for a sheet" with scenarios {
+  with_list(nested, () => {
+    cover = "<svg><text>{page.signature}</text></svg>"
+    expect run_command("draw list -o out").exit_code == 0
+    write_file("out/A7.svg", cover)
+    expect run_command("draw list -o out").exit_code == 0
+    write_file("out/A1.svg", cover)
+    expect run_command("draw list -o out").exit_code == 3
+    expect read_file("out/A7.svg") == cover and read_file("out/A1.svg") == cover
+  })
+}
+
 test "nothing changes if a file is in the way, or the list is wrong" with scenarios {
   with_list("- Old\n  - Step\n", () => {
     expect run_command("draw list -o out").exit_code == 0
