@@ -48,11 +48,13 @@ pub fn Bundles.expand(self, name: Text) -> List<Text> {
   found.keys().filter(inner => not @members.has(inner))
 }
 
-// Whether one of `arrows` is the plain arrow, or is a bundle that has it, in the same role.
+// Whether an arrow is the plain arrow, or is a bundle that has it, in the same role.
+pub spec fn Bundles.covers(self, arrow: Arrow, plain: Arrow) -> Bool {
+  arrow.role == plain.role and @stands_for(arrow.name, plain.name)
+}
+
 pub spec fn Bundles.carries(self, arrows: [Arrow], plain: Arrow) -> Bool {
-  any arrow in arrows {
-    arrow.role == plain.role and @stands_for(arrow.name, plain.name)
-  }
+  any arrow in arrows { @covers(arrow, plain) }
 }
 
 // Returns the plain arrows that these stand for. Each has the role of the bundle that it came from.

@@ -21,35 +21,71 @@ pub data Wiring { ports: List<Port>, links: List<Link>, outside: List<Outside> }
 // The ports that make each plain arrow, and those that take it in any role.
 type Directory { makers: Map<Text, List<PortId>> = Map(), takers: Map<Text, List<PortId>> = Map() }
 
+// Whether two ports could be the ends of a line: they're on different boxes, and just one of them
+// is an output.
+pub spec fn are_opposite(port: Port, other: Port) -> Bool {
+  port.box != other.box and (port.arrow.role is :output) != (other.arrow.role is :output)
+}
+
+// Whether a plain arrow at one port has its other end at another.
+pub spec fn is_other_end(other: Port, port: Port, name: Text, bundles: Bundles) -> Bool {
+  are_opposite(port, other) and bundles.stands_for(other.arrow.name, name)
+}
+
+// Whether one port makes a plain arrow that another takes.
+pub spec fn feeds(from: Port, to: Port, bundles: Bundles) -> Bool {
+  from.arrow.role is :output and any name: Text {
+    bundles.stands_for(from.arrow.name, name) and is_other_end(to, from, name, bundles)
+  }
+}
+
+// A plain arrow at a port crosses the sheet's edge if the parent box has it in the same role, or if
+// nothing on the sheet is at its other end.
+pub spec fn crosses_at(
+  port: Port,
+  plain: Arrow,
+  ports: [Port],
+  on_parent: Set<Arrow>,
+  bundles: Bundles,
+) -> Bool {
+  bundles.covers(port.arrow, plain)
+    and (on_parent.has(plain)
+      or not any other in ports { is_other_end(other, port, plain.name, bundles) })
+}
+
 // `on_parent` has the plain arrows of the box that this sheet details.
 pub fn connect(boxes: [Activity], on_parent: Set<Arrow>, bundles: Bundles) -> Wiring {
-  var ports = List<Port>()
-  for box, activity in boxes {
-    for arrow in activity.arrows { ports.push(Port { box, arrow }) }
+  // The ports are the arrows that were listed.
+  claim every port: Port {
+    result.ports.has(port) == (port.box < boxes.size and boxes[port.box].arrows.has(port.arrow))
   }
 
-  directory = Directory.new(ports, bundles)
-  var links = Set<Link>(), outside = Map<Arrow, List<PortId>>()
-  for id, port in ports {
-    role = port.arrow.role
-    parts = bundles.expand(port.arrow.name)
-    var crossing = List<Arrow>()
-    for name in parts {
-      partners =
-        directory.partners(Arrow { role, name }).filter(other => ports[other].box != port.box)
-      if role is :output { links.extend(partners.map(to => Link { from: id, to })) }
-      if partners.is_empty() or on_parent.has(Arrow { role, name }) {
-        crossing.push(Arrow { role, name })
-      }
+  // An output is linked to every port that takes it, and to no other.
+  claim every link: Link {
+    result.links.has(link)
+      == (link.from < result.ports.size
+        and link.to < result.ports.size
+        and feeds(result.ports[link.from], result.ports[link.to], bundles))
+  }
+
+  // The outside arrows at each port are just those that cross the edge there.
+  claim every id, port in result.ports {
+    every plain: Arrow {
+      crosses_at(port, plain, result.ports, on_parent, bundles)
+        == any edge in result.outside { edge.ports.has(id) and bundles.covers(edge.arrow, plain) }
     }
-
-    // A bundle stays one arrow if all its parts cross the edge, and the parent has all or none.
-    matching = crossing.count(arrow => on_parent.has(arrow))
-    is_whole = crossing.size == parts.size and (matching == 0 or matching == parts.size)
-    if is_whole { crossing = [port.arrow] }
-    for arrow in crossing { outside.get_or_insert(arrow, []).push(id) }
   }
 
+  claim every edge in result.outside {
+    edge.ports.size > 0 and every id in edge.ports {
+      id < result.ports.size and result.ports[id].arrow.role == edge.arrow.role
+    }
+  }
+
+  ports = ports_of(boxes)
+  directory = Directory.new(ports, bundles)
+  links = directory.links(ports, bundles)
+  outside = directory.outside(ports, on_parent, bundles)
   Wiring {
     ports,
     links: links.keys(),
@@ -57,17 +93,243 @@ pub fn connect(boxes: [Activity], on_parent: Set<Arrow>, bundles: Bundles) -> Wi
   }
 }
 
+fn ports_of(boxes: [Activity]) -> List<Port> {
+  claim every port: Port {
+    result.has(port) == (port.box < boxes.size and boxes[port.box].arrows.has(port.arrow))
+  }
+
+  var ports = List<Port>()
+  for box, activity in boxes {
+    invariant every port: Port {
+      ports.has(port) == (port.box < box and boxes[port.box].arrows.has(port.arrow))
+    }
+
+    ports += activity.arrows.map(arrow => Port { box, arrow })
+  }
+
+  ports
+}
+
+// Whether the directory has just the first `count` ports, under each plain arrow that they carry.
+spec fn Directory.lists(self, ports: [Port], count: Int, bundles: Bundles) -> Bool {
+  every name: Text {
+    every id: PortId {
+      carries = id < count and id < ports.size and bundles.stands_for(ports[id].arrow.name, name)
+      (@makers.get(name) else []).has(id) == (carries and ports[id].arrow.role is :output)
+        and (@takers.get(name) else []).has(id) == (carries and ports[id].arrow.role is not :output)
+    }
+  }
+}
+
 fn Directory.new(ports: [Port], bundles: Bundles) -> Directory {
+  claim result.lists(ports, ports.size, bundles)
+
   var directory = Directory {}
   for id, port in ports {
+    invariant directory.lists(ports, id, bundles)
+
     edit by_name = if port.arrow.role is :output { directory.makers } else { directory.takers }
-    for name in bundles.expand(port.arrow.name) { by_name.get_or_insert(name, []).push(id) }
+    file_under(edit by_name, bundles.expand(port.arrow.name), id)
   }
 
   directory
 }
 
-// Returns the ports that could be at the other end of a plain arrow.
-fn Directory.partners(self, arrow: Arrow) -> List<PortId> {
-  (if arrow.role is :output { @takers.get(arrow.name) } else { @makers.get(arrow.name) }) else []
+// Adds a port to the list of each of these keys.
+fn file_under<K: Key + Copy>(edit lists: Map<K, List<PortId>>, keys: [K], id: PortId) {
+  from keys
+
+  claim every key: K {
+    every other: PortId {
+      (lists.get(key) else []).has(other)
+        == (((old lists).get(key) else []).has(other) or (other == id and keys.has(key)))
+    }
+  }
+
+  claim every key: K { lists.has(key) == ((old lists).has(key) or keys.has(key)) }
+
+  for key in keys { lists.get_or_insert(key, []).push(id) }
+}
+
+// Returns the ports at the other end of one of a port's plain arrows.
+fn Directory.partners(
+  self,
+  port: Port,
+  name: Text,
+  ports: [Port],
+  bundles: Bundles,
+) -> List<PortId> {
+  proved require @lists(ports, ports.size, bundles)
+  claim every id: PortId {
+    result.has(id) == (id < ports.size and is_other_end(ports[id], port, name, bundles))
+  }
+
+  named = if port.arrow.role is :output { @takers.get(name) } else { @makers.get(name) }
+  (named else []).filter(other => ports[other].box != port.box)
+}
+
+fn Directory.links(self, ports: [Port], bundles: Bundles) -> Set<Link> {
+  proved require @lists(ports, ports.size, bundles)
+  claim every link: Link {
+    result.has(link)
+      == (link.from < ports.size
+        and link.to < ports.size
+        and feeds(ports[link.from], ports[link.to], bundles))
+  }
+
+  var links = Set<Link>()
+  for from, port in ports {
+    invariant every link: Link {
+      links.has(link)
+        == (link.from < from
+          and link.to < ports.size
+          and feeds(ports[link.from], ports[link.to], bundles))
+    }
+
+    links.extend(@fed_by(port, ports, bundles).map(to => Link { from, to }))
+  }
+
+  links
+}
+
+fn Directory.fed_by(self, port: Port, ports: [Port], bundles: Bundles) -> List<PortId> {
+  proved require @lists(ports, ports.size, bundles)
+  claim every id: PortId {
+    result.has(id) == (id < ports.size and feeds(port, ports[id], bundles))
+  }
+
+  if port.arrow.role is not :output { return [] }
+  var fed = List<PortId>()
+  parts = bundles.expand(port.arrow.name)
+  for at, name in parts {
+    invariant every id: PortId {
+      fed.has(id)
+        == (id < ports.size
+          and any part in parts[..at] { is_other_end(ports[id], port, part, bundles) })
+    }
+
+    fed += @partners(port, name, ports, bundles)
+  }
+
+  fed
+}
+
+// Returns the ports that each outside arrow reaches.
+fn Directory.outside(
+  self,
+  ports: [Port],
+  on_parent: Set<Arrow>,
+  bundles: Bundles,
+) -> Map<Arrow, List<PortId>> {
+  proved require @lists(ports, ports.size, bundles)
+  claim every id, port in ports {
+    every plain: Arrow {
+      crosses_at(port, plain, ports, on_parent, bundles)
+        == any arrow, reached in result { reached.has(id) and bundles.covers(arrow, plain) }
+    }
+  }
+
+  claim every arrow, reached in result {
+    reached.size > 0
+      and every id in reached { id < ports.size and ports[id].arrow.role == arrow.role }
+  }
+
+  var outside = Map<Arrow, List<PortId>>()
+  for id, port in ports {
+    invariant every arrow, reached in outside {
+      reached.size > 0
+        and every done in reached { done < id and ports[done].arrow.role == arrow.role }
+    }
+
+    invariant every done in 0..id {
+      every plain: Arrow {
+        crosses_at(ports[done], plain, ports, on_parent, bundles)
+          == any arrow, reached in outside { reached.has(done) and bundles.covers(arrow, plain) }
+      }
+    }
+
+    spec earlier = outside
+    crossing = @crossing(port, ports, on_parent, bundles)
+    file_under(edit outside, crossing, id)
+    prove every arrow, reached in earlier {
+      every done in reached { outside.has(arrow) and outside[arrow].has(done) }
+    }
+
+    prove every arrow, reached in outside {
+      every done in reached {
+        if done == id {
+          crossing.has(arrow)
+        } else {
+          earlier.has(arrow) and earlier[arrow].has(done)
+        }
+      }
+    }
+
+    prove every done in 0..id {
+      every plain: Arrow {
+        (any arrow, reached in outside { reached.has(done) and bundles.covers(arrow, plain) })
+          == (any arrow, reached in earlier { reached.has(done) and bundles.covers(arrow, plain) })
+      }
+    }
+
+    prove every arrow in crossing { outside.has(arrow) and outside[arrow].has(id) }
+    prove every plain: Arrow {
+      bundles.carries(crossing, plain)
+        == any arrow, reached in outside { reached.has(id) and bundles.covers(arrow, plain) }
+    }
+  }
+
+  outside
+}
+
+// Returns the outside arrows at one port.
+fn Directory.crossing(
+  self,
+  port: Port,
+  ports: [Port],
+  on_parent: Set<Arrow>,
+  bundles: Bundles,
+) -> List<Arrow> {
+  proved require @lists(ports, ports.size, bundles)
+  claim every plain: Arrow {
+    bundles.carries(result, plain) == crosses_at(port, plain, ports, on_parent, bundles)
+  }
+
+  claim every arrow in result { arrow.role == port.arrow.role }
+
+  parts = bundles.expand(port.arrow.name).map(name => Arrow { role: port.arrow.role, name })
+  prove every plain: Arrow { parts.has(plain) == bundles.covers(port.arrow, plain) }
+  var crossing = List<Arrow>()
+  for at, part in parts {
+    invariant crossing.size <= at
+    invariant if crossing.size == at { crossing == parts[..at] }
+    invariant every plain: Arrow {
+      crossing.has(plain)
+        == (parts[..at].has(plain) and crosses_at(port, plain, ports, on_parent, bundles))
+    }
+
+    partners = @partners(port, part.name, ports, bundles)
+    prove every id, other in ports {
+      partners.has(id) == is_other_end(other, port, part.name, bundles)
+    }
+
+    prove if partners.first() is some(id) {
+      partners.has(id) and is_other_end(ports[id], port, part.name, bundles)
+    }
+
+    prove crosses_at(port, part, ports, on_parent, bundles)
+      == (partners.is_empty() or on_parent.has(part))
+    if partners.is_empty() or on_parent.has(part) { crossing.push(part) }
+  }
+
+  prove every part in parts {
+    every name: Text { bundles.stands_for(part.name, name) == (name == part.name) }
+  } by {
+    bundles.plain_stands_for_itself(port.arrow.name, part.name, name)
+  }
+
+  // A bundle stays one arrow if all its parts cross the edge, and the parent has all or none.
+  matching = crossing.count(part => on_parent.has(part))
+  is_whole = crossing.size == parts.size and (matching == 0 or matching == parts.size)
+  if is_whole { [port.arrow] } else { crossing }
 }

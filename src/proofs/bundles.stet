@@ -36,3 +36,30 @@ proof fn finds_all_inside(bundles: Bundles, name: Text, found: Set<Text>, inner:
     }
   }
 }
+
+// A plain arrow, such as a part of `name`, stands for itself alone.
+pub proof fn Bundles.plain_stands_for_itself(self, name: Text, part: Text, other: Text) {
+  require @stands_for(name, part)
+  claim @stands_for(part, other) == (other == part)
+
+  prove @is_inside(part, part, 0)
+  prove every depth: Size {
+    if @is_inside(other, part, depth) { other == part }
+  } by {
+    holds_nothing(self, part, other, depth)
+  }
+}
+
+proof fn holds_nothing(bundles: Bundles, plain: Text, inner: Text, depth: Int) {
+  require not bundles.members.has(plain)
+  decreases depth
+  claim if bundles.is_inside(inner, plain, depth) { inner == plain }
+
+  if depth > 0 {
+    prove every bundle, _ in bundles.members {
+      not bundles.is_inside(bundle, plain, depth - 1)
+    } by {
+      holds_nothing(bundles, plain, bundle, depth - 1)
+    }
+  }
+}
