@@ -1,11 +1,38 @@
 // Chooses the order of the boxes down each diagonal.
 import graph
-import ./outline { Outline }
+import ./outline { Activity, Outline, is_tree }
 import ./wiring
+
+// Whether nothing has changed but the order of each activity's steps.
+pub spec fn is_rearranged(now: [Activity], listed: [Activity]) -> Bool {
+  now.size == listed.size and every id, activity in now {
+    is_permutation(activity.steps, listed[id].steps)
+      and identical(activity, Activity { ..listed[id], steps: activity.steps })
+  }
+}
+
+pub proof fn stays_a_tree(now: [Activity], listed: [Activity]) {
+  require is_rearranged(now, listed) and is_tree(listed)
+  claim is_tree(now)
+
+  prove every id, activity in now { activity.steps.all_distinct(step => step) } by {
+    permutation_distinct(activity.steps, listed[id].steps, step => step)
+  }
+
+  prove every id, activity in now {
+    every step: Size { activity.steps.has(step) == listed[id].steps.has(step) }
+  }
+}
 
 // Puts each activity's steps in the order in which they're drawn and numbered.
 pub fn arrange(edit process: Outline) {
+  claim is_rearranged(process.activities, old process.activities)
+  claim identical(process.bundles, old process.bundles)
+
+  var places = List.filled(process.activities.size, 0)
   for id in 0..process.activities.size {
+    invariant is_rearranged(process.activities, old process.activities)
+
     listed = process.activities[id].steps
     wired = wiring.connect(listed.map(step => process.activities[step]), Set(), process.bundles)
     var feeds = List.filled(listed.size, List<Int>())
@@ -13,7 +40,9 @@ pub fn arrange(edit process: Outline) {
       feeds[wired.ports[link.from].box].push(wired.ports[link.to].box)
     }
 
-    process.activities[id].steps = flow_order(feeds).map(position => listed[position])
+    // A sort can't lose or repeat a step, whatever places it's given.
+    for place, position in flow_order(feeds) { places[listed[position]] = place }
+    process.activities[id].steps.sort_by_int(step => places[step])
   }
 }
 

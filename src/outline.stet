@@ -17,6 +17,25 @@ pub data Activity {
 
 pub data Outline { activities: List<Activity>, bundles: Bundles }
 
+// Each activity but the top one is a step of exactly one earlier activity, and is listed there
+// once.
+pub spec fn is_tree(activities: [Activity]) -> Bool {
+  (every parent, activity in activities {
+    every step in activity.steps { parent < step < activities.size }
+  })
+    and (every activity in activities { activity.steps.all_distinct(step => step) })
+    and (every id in 1..activities.size {
+      any activity in activities { activity.steps.has(id) }
+    })
+    and every parent, activity in activities {
+      every other in 0..activities.size {
+        every step in activity.steps {
+          if activities[other].steps.has(step) { other == parent }
+        }
+      }
+    }
+}
+
 pub table Problem | message: Str {
   no_activity     | "there's no activity: begin with a line such as \"- Make the device\""
   second_top      | "there's already a top activity: indent this one below it"
@@ -45,8 +64,11 @@ type Reader {
   bundles: Bundles = Bundles {},
   bundle_lines: Map<Text, Int> = Map(),
 }
+  claim is_tree(@activities)
 
 pub fn parse(source: Str) -> Outline {
+  claim if succeeds { result.activities.size > 0 and is_tree(result.activities) }
+
   var reader = Reader {}
   for index, line in source.trim_prefix("\u{feff}").lines() {
     reader.line = index + 1
