@@ -1,10 +1,12 @@
 // Divides a process into sheets, and finds where they disagree.
+part agreement, proofs/book
+
 import ./arrows { Arrow, Role }
 import ./balance { Difference }
 import ./numbering { Node }
 import ./order
-import ./outline { Activity, ActivityId, Outline }
-import ./wiring { Outside, Wiring }
+import ./outline { Activity, ActivityId, Outline, is_tree }
+import ./wiring { Link, Outside, Port, Wiring }
 
 // A difference, as it's marked on the sheets and listed in the report. A tag looks like "D3".
 pub data Finding { tag: Text, sentence: Text }
@@ -25,33 +27,126 @@ pub fn Sheet.number(self) -> Text { @subject.map(node => node.number()) else ove
 pub fn file_name(sheet_number: Str) -> Text { "{sheet_number}.svg" }
 
 pub fn Book.new(take process: Outline) -> Book {
-  order.arrange(edit process)
-  var details = Map<ActivityId, Sheet>(), found = 0
-  for node in numbering.all_nodes(process.activities) {
-    activity = process.activities[node.id]
-    if activity.steps.is_empty() { continue }
+  proved require process.activities.size > 0 and is_tree(process.activities)
+  claim order.is_rearranged(result.process.activities, old process.activities)
+  claim identical(result.process.bundles, old process.bundles)
+  claim is_tree(result.process.activities)
 
-    var sheet = wire(process, node, numbering.steps_of(process.activities, node), activity)
-    on_sheet = sheet.wiring.outside.map(outside => outside.arrow)
-    differences = balance.compare(activity.arrows.keys(), on_sheet, process.bundles)
-    for difference in differences {
-      found += 1
-      sentence = describe(difference, node.number(), differences)
-      sheet.findings[difference] = Finding { tag: "D{found}", sentence }
-      if difference is :lost(arrow) { sheet.wiring.outside.push(Outside { arrow, ports: [] }) }
-    }
+  // The overview shows the top activity alone, with no marks of its own.
+  claim result.overview.subject is none and result.overview.findings.is_empty()
+  claim result.overview.boxes == [numbering.top_node()]
+    and shows_arrows(result.overview, result.process)
 
-    details[node.id] = sheet
+  // Just the activities that have steps get a sheet.
+  claim every id, activity in result.process.activities {
+    result.details.has(id) == (activity.steps.size > 0)
   }
 
-  overview = wire(process, none, [numbering.top_node()], process.activities[outline.top])
+  claim every id, sheet in result.details { is_detail(sheet, result.process, id) }
+
+  spec listed = process.activities
+  order.arrange(edit process)
+  proof order.stays_a_tree(process.activities, listed)
+  details = detail_sheets(process)
+  overview = wire(process, none, [numbering.top_node()], outline.top)
   Book { process, overview, details }
 }
 
-fn wire(process: Outline, take subject: Node?, take boxes: List<Node>, parent: Activity) -> Sheet {
-  on_parent = process.bundles.expand_all(parent.arrows.keys())
+fn detail_sheets(process: Outline) -> Map<ActivityId, Sheet> {
+  proved require is_tree(process.activities)
+  claim every id, activity in process.activities { result.has(id) == (activity.steps.size > 0) }
+  claim every id, sheet in result { is_detail(sheet, process, id) }
+
+  var details = Map<ActivityId, Sheet>(), found = 0
+  nodes = numbering.all_nodes(process.activities)
+  for at, node in nodes {
+    invariant every id, sheet in details { is_detail(sheet, process, id) }
+    invariant every id, activity in process.activities {
+      details.has(id) == (activity.steps.size > 0 and any done in nodes[..at] { done.id == id })
+    }
+
+    if process.activities[node.id].steps.is_empty() { continue }
+    sheet = detail_sheet(process, node, found)
+    found += sheet.findings.size
+    details[node.id] = sheet
+  }
+
+  details
+}
+
+// `found` is the number of differences on earlier sheets.
+fn detail_sheet(process: Outline, node: Node, found: Int) -> Sheet {
+  proved require numbering.is_right(process.activities, node)
+  claim is_detail(result, process, node.id)
+
+  var sheet = wire(process, node, numbering.steps_of(process.activities, node), node.id)
+  on_box = process.activities[node.id].arrows.keys()
+  on_sheet = sheet.wiring.outside.map(outside => outside.arrow)
+  differences = balance.compare(on_box, on_sheet, process.bundles)
+  prove every plain: Arrow {
+    process.bundles.carries(on_box, plain) == has_arrow(process, node.id, plain)
+  }
+
+  prove every plain: Arrow {
+    process.bundles.carries(on_sheet, plain) == crosses_edge(process, node.id, plain)
+  }
+
+  sheet.findings = findings_for(differences, node.number(), found)
+  sheet.wiring.add_stubs(differences.keys()
+    .filter_map(difference => if difference is :lost(arrow) { arrow } else { none }))
+  sheet
+}
+
+fn findings_for(differences: Set<Difference>, number: Str, found: Int) -> Map<Difference, Finding> {
+  claim every difference: Difference { result.has(difference) == differences.has(difference) }
+
+  var findings = Map<Difference, Finding>()
+  for difference in differences {
+    tag = "D{found + findings.size + 1}"
+    findings[difference] = Finding { tag, sentence: describe(difference, number, differences) }
+  }
+
+  findings
+}
+
+fn wire(
+  process: Outline,
+  take subject: Node?,
+  take boxes: List<Node>,
+  parent: ActivityId,
+) -> Sheet {
+  claim result.subject == old subject and result.boxes == old boxes and result.findings.is_empty()
+  claim shows_arrows(result, process)
+  claim every edge in result.wiring.outside { edge.ports.size > 0 }
+  claim if parent < process.activities.size
+      and result.boxes.map(box => box.id) == process.activities[parent].steps {
+    every plain: Arrow {
+      crosses_edge(process, parent, plain)
+        == any edge in result.wiring.outside { process.bundles.covers(edge.arrow, plain) }
+    }
+  }
+
+  on_parent = process.bundles.expand_all(process.activities[parent].arrows.keys())
   activities = boxes.map(box => process.activities[box.id])
-  Sheet { subject, boxes, wiring: wiring.connect(activities, on_parent, process.bundles) }
+  wired = wiring.connect(activities, on_parent, process.bundles)
+  prove every plain: Arrow { on_parent.has(plain) == has_arrow(process, parent, plain) }
+  prove every plain: Arrow {
+    (any port in wired.ports {
+      wiring.crosses_at(port, plain, wired.ports, on_parent, process.bundles)
+    }) == any edge in wired.outside { process.bundles.covers(edge.arrow, plain) }
+  }
+
+  prove every plain: Arrow {
+    if boxes.map(box => box.id) == process.activities[parent].steps {
+      crosses_edge(process, parent, plain) == any port in wired.ports {
+        wiring.crosses_at(port, plain, wired.ports, on_parent, process.bundles)
+      }
+    }
+  } by {
+    crosses_at_a_port(process, parent, wired.ports, on_parent, plain)
+  }
+
+  Sheet { subject, boxes, wiring: wired }
 }
 
 fn describe(difference: Difference, number: Str, all: Set<Difference>) -> Text {

@@ -18,6 +18,14 @@ pub data Outside { arrow: Arrow, ports: List<PortId> }
 
 pub data Wiring { ports: List<Port>, links: List<Link>, outside: List<Outside> }
 
+// Adds an outside arrow with no ports for each of these.
+pub fn Wiring.add_stubs(edit self, lost: [Arrow]) {
+  claim @ports == old @ports and @links == old @links
+  claim @outside == old @outside + lost.map(arrow => Outside { arrow, ports: [] })
+
+  @outside += lost.map(arrow => Outside { arrow, ports: [] })
+}
+
 // The ports that make each plain arrow, and those that take it in any role.
 type Directory { makers: Map<Text, List<PortId>> = Map(), takers: Map<Text, List<PortId>> = Map() }
 
