@@ -90,3 +90,27 @@ pub spec fn is_detail(sheet: Sheet, process: Outline, id: ActivityId) -> Bool {
     and shows_edge(sheet, process, id)
     and finds_differences(sheet, process, id)
 }
+
+// Whether an outside arrow has a part that was added, or is the stub of one that was lost.
+pub spec fn Book.differs_at_edge(self, sheet: Sheet, outside: Outside) -> Bool {
+  opaque
+
+  any plain: Arrow {
+    @process.bundles.covers(outside.arrow, plain)
+      and if outside.ports.size == 0 {
+        sheet.findings.has(:lost(plain))
+      } else {
+        sheet.findings.has(:added(plain))
+      }
+  }
+}
+
+// Whether an arrow on a box has a part that's lost on the box's detail sheet.
+pub spec fn Book.differs_at_box(self, box: Node, on_box: Arrow) -> Bool {
+  opaque
+
+  detail = @details.get(box.id) else return false
+  any plain: Arrow {
+    @process.bundles.covers(on_box, plain) and detail.findings.has(:lost(plain))
+  }
+}

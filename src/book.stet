@@ -167,21 +167,34 @@ fn describe(difference: Difference, number: Str, all: Set<Difference>) -> Text {
 
 // Returns the tags of the differences that one of the sheet's outside arrows is part of.
 pub fn Book.tags_at_edge(self, sheet: Sheet, outside: Outside) -> List<Text> {
-  @process.bundles.expand_all([outside.arrow]).keys().filter_map(arrow => {
-    sheet.findings.get(if outside.ports.is_empty() { :lost(arrow) } else { :added(arrow) })?.tag
-  })
+  claim result.is_empty() == not @differs_at_edge(sheet, outside)
+
+  parts = @process.bundles.expand_all([outside.arrow]).keys()
+  sheet.tags_of(parts.map(arrow => if outside.ports.is_empty() {
+    Difference.lost(arrow)
+  } else {
+    Difference.added(arrow)
+  }))
 }
 
 // Returns the tags for the parts of a box's arrow that disappear on its detail sheet.
 pub fn Book.tags_at_box(self, box: Node, on_box: Arrow) -> List<Text> {
+  claim result.is_empty() == not @differs_at_box(box, on_box)
+
   detail = @details.get(box.id) else return []
-  @process.bundles.expand_all([on_box])
-    .keys()
-    .filter_map(arrow => detail.findings.get(:lost(arrow))?.tag)
+  detail.tags_of(@process.bundles.expand_all([on_box]).keys().map(arrow => Difference.lost(arrow)))
+}
+
+fn Sheet.tags_of(self, differences: [Difference]) -> List<Text> {
+  claim result.is_empty() == not any difference in differences { @findings.has(difference) }
+
+  differences.filter_map(difference => @findings.get(difference)?.tag)
 }
 
 // Returns all the differences between a box and its detail sheet.
 pub fn Book.findings_below(self, box: Node) -> List<Finding> {
+  claim result.size == (@details.get(box.id)?.findings.size else 0)
+
   @details.get(box.id).map(detail => detail.findings.values()) else []
 }
 

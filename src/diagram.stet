@@ -48,7 +48,7 @@ pub fn Diagram.new(book: Book, sheet: Sheet) -> Diagram {
     }),
     lines: planned.map(route => grid.trace_route(route)),
     marks: placed_labels
-      .filter(placed => placed.label.is_marked())
+      .filter(placed => placed.label.is_marked)
       .map(placed => grid.mark(placed.at)),
     labels: placed_labels,
   }

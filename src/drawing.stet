@@ -134,7 +134,7 @@ fn label(placed: PlacedLabel, ink: Ink) -> Html {
 
   (name, tags, top) = (placed.label.name, placed.label.tags, placed.rect.y.from)
   var blocks: List<Html> = [text(name.lines, :label, Point { x: at, y: top }, anchor, ink.color)]
-  if placed.label.is_marked() {
+  if placed.label.is_marked {
     below = Point { x: at, y: top + name.height }
     blocks.push(text(tags.lines, :label, below, anchor, Ink.difference.color))
   }

@@ -9,9 +9,7 @@ const label_width = 100
 const title_width = 150
 
 // `tags` goes below the name, and lists the differences that the arrow is part of.
-pub data Label { name: Block, tags: Block }
-
-pub fn Label.is_marked(self) -> Bool { not @tags.lines.is_empty() }
+pub data Label { name: Block, tags: Block, is_marked: Bool }
 
 pub fn Label.extent(self, axis: Axis) -> Int {
   if axis is :x { max(@name.width, @tags.width) } else { @name.height + @tags.height }
@@ -31,11 +29,31 @@ pub data Labels {
 }
 
 pub fn Labels.new(book: Book, sheet: Sheet) -> Labels {
+  // Each arrow that differs is marked, at its box or at the edge, and no other is.
+  claim result.at_ports.size == sheet.wiring.ports.size
+  claim every id, port in sheet.wiring.ports {
+    port.box < sheet.boxes.size
+      and (result.at_ports[id]?.is_marked else false)
+        == book.differs_at_box(sheet.boxes[port.box], port.arrow)
+  }
+
+  claim result.at_edge.map(label => label.is_marked)
+    == sheet.wiring.outside.map(edge => book.differs_at_edge(sheet, edge))
+
+  // A box has a warning just if its detail sheet has findings.
+  claim result.captions.size == sheet.boxes.size
+  claim every at, box in sheet.boxes {
+    (result.captions[at].warning is not none)
+      == (book.details.get(box.id) is some(detail) and detail.findings.size > 0)
+  }
+
+  is_named = named_ports(sheet)
   var at_ports = List<Label?>()
-  for id, is_named in named_ports(sheet) {
-    port = sheet.wiring.ports[id]
+  for id, port in sheet.wiring.ports {
     tags = book.tags_at_box(sheet.boxes[port.box], port.arrow)
-    at_ports.push(if is_named or not tags.is_empty() { label(port.arrow.name, tags) } else { none })
+    at_ports.push(
+      if is_named[id] or not tags.is_empty() { label(port.arrow.name, tags) } else { none }
+    )
   }
 
   Labels {
@@ -60,6 +78,7 @@ fn label(name: Str, tags: [Text]) -> Label {
   Label {
     name: lettering.wrap(name, :label, label_width),
     tags: lettering.wrap(tags.join(", "), :label, label_width),
+    is_marked: not tags.is_empty(),
   }
 }
 

@@ -20,7 +20,7 @@ test "a difference is tagged on the box and on its detail sheet" {
   above = Labels.new(book, book.overview)
   expect above.at_ports.map(at_port => at_port?.tags.lines) == [["D1, D2"], none]
   expect above.captions[0].warning == "3 differences"
-  expect not above.at_edge.any(found => found.is_marked())
+  expect not above.at_edge.any(found => found.is_marked)
 
   below = Labels.new(book, book.details[outline.top])
   expect below.at_edge.map(found => (found.name.lines + found.tags.lines).join(" "))
