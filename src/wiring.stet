@@ -16,7 +16,22 @@ pub data Link { from: PortId, to: PortId }
 // the parent box has no ports.
 pub data Outside { arrow: Arrow, ports: List<PortId> }
 
-pub data Wiring { ports: List<Port>, links: List<Link>, outside: List<Outside> }
+pub type Wiring {
+  pub readonly ports: List<Port>,
+  pub readonly links: List<Link>,
+  pub readonly outside: List<Outside>,
+}
+  claim every link in @links {
+    link.from < @ports.size
+      and link.to < @ports.size
+      and @ports[link.from].arrow.role is :output
+      and are_opposite(@ports[link.from], @ports[link.to])
+  }
+  claim every edge in @outside {
+    every id in edge.ports {
+      id < @ports.size and @ports[id].arrow.role == edge.arrow.role
+    }
+  }
 
 // Adds an outside arrow with no ports for each of these.
 pub fn Wiring.add_stubs(edit self, lost: [Arrow]) {
@@ -84,11 +99,7 @@ pub fn connect(boxes: [Activity], on_parent: Set<Arrow>, bundles: Bundles) -> Wi
     }
   }
 
-  claim every edge in result.outside {
-    edge.ports.size > 0 and every id in edge.ports {
-      id < result.ports.size and result.ports[id].arrow.role == edge.arrow.role
-    }
-  }
+  claim every edge in result.outside { edge.ports.size > 0 }
 
   ports = ports_of(boxes)
   directory = Directory.new(ports, bundles)
