@@ -1,7 +1,7 @@
 // Orders the ports on each side of a box, and the tracks around it, so that few lines cross. Any
 // order gives a correct picture.
 import ./arrows { Role }
-import ./routes { Route, Track }
+import ./routes { Route, Track, is_after, is_before }
 import ./wiring { PortId, Wiring }
 
 pub data Side {
@@ -13,9 +13,52 @@ pub type Seating { sides: List<[Side; 4]> }
 
 pub fn Seating.side(self, box: Size, role: Role) -> edit Side { @sides[box][Int(role)] }
 
+// Whether a track may run between the first `count` boxes and the rest.
+pub spec fn may_follow(wiring: Wiring, track: Track, count: Int) -> Bool {
+  track is not :port(_) and every box: Size {
+    if box < count { not is_before(wiring, track, box) } else { not is_after(wiring, track, box) }
+  }
+}
+
+// Whether a side has only its own ports, and tracks that may run along it.
+pub spec fn Side.suits(self, wiring: Wiring, box: Int, role: Role) -> Bool {
+  boxes_before = if role is :input | :rule { box } else { box + 1 }
+  (every id in @ports {
+    id < wiring.ports.size and wiring.ports[id].box == box and wiring.ports[id].arrow.role == role
+  }) and every track in @tracks { may_follow(wiring, track, boxes_before) }
+}
+
+pub spec fn Seating.suits(self, wiring: Wiring) -> Bool {
+  every box, sides in @sides {
+    every role: Role { sides[Int(role)].suits(wiring, box, role) }
+  }
+}
+
 pub fn Seating.new(box_count: Size, wiring: Wiring, planned: [Route]) -> Seating {
+  claim result.suits(wiring)
+
   var seating = Seating { sides: List.filled(box_count, [Side {}, Side {}, Side {}, Side {}]) }
-  for id, port in wiring.ports { seating.side(port.box, port.arrow.role).ports.push(id) }
+  for id, port in wiring.ports {
+    invariant seating.suits(wiring)
+
+    seating.side(port.box, port.arrow.role).ports.push(id)
+  }
+
+  partners = partners_of(wiring)
+  seating.order_ports(wiring, partners)
+  seating.add_tracks(wiring, partners, Set.of(planned.flat_map(route => route.tracks)))
+  seating
+}
+
+spec fn has_targets(partners: [List<PortId>], wiring: Wiring) -> Bool {
+  every link in wiring.links {
+    link.from < partners.size and partners[link.from].has(link.to)
+  }
+}
+
+// Returns the ports that each port is linked to.
+fn partners_of(wiring: Wiring) -> List<List<PortId>> {
+  claim has_targets(result, wiring)
 
   var partners = List.filled(wiring.ports.size, List<PortId>())
   for link in wiring.links {
@@ -23,21 +66,28 @@ pub fn Seating.new(box_count: Size, wiring: Wiring, planned: [Route]) -> Seating
     partners[link.to].push(link.from)
   }
 
-  seating.order_ports(wiring, partners)
-  seating.add_tracks(wiring, partners, Set.of(planned.flat_map(route => route.tracks)))
-  seating
+  partners
 }
 
 fn Seating.order_ports(edit self, wiring: Wiring, partners: [List<PortId>]) {
+  proved require @suits(wiring)
+  claim @suits(wiring)
+
   var positions = List.filled(wiring.ports.size, 0)
   for box in 0..@sides.size {
+    invariant @suits(wiring)
+
     edit outputs = @side(box, :output).ports
     outputs.sort_by(id => output_rank(wiring, box, partners[id]))
     for position, id in outputs { positions[id] = position }
   }
 
   for box in 0..@sides.size {
+    invariant @suits(wiring)
+
     for role in [Role.input, Role.rule, Role.equipment] {
+      invariant @suits(wiring)
+
       @side(box, role).ports.sort_by(id => entry_rank(wiring, id, partners[id], positions))
     }
   }
@@ -72,7 +122,12 @@ fn entry_rank(wiring: Wiring, id: PortId, sources: [PortId], positions: [Int]) -
 }
 
 fn Seating.add_tracks(edit self, wiring: Wiring, partners: [List<PortId>], used: Set<Track>) {
+  proved require @suits(wiring) and has_targets(partners, wiring)
+  claim @suits(wiring)
+
   for box in 0..@sides.size {
+    invariant @suits(wiring)
+
     outputs = copy @side(box, :output).ports
     (rising, falling) = (
       outputs.filter(id => used.has(:over(id))),
@@ -83,15 +138,28 @@ fn Seating.add_tracks(edit self, wiring: Wiring, partners: [List<PortId>], used:
     trunks = (rising + falling).map(id => Track.trunk(id))
     below = @side(box, :equipment).ports.map(id => Track.lead_in(id))
       + outputs.reversed().map(id => Track.under(id))
+    prove every track in risers { may_follow(wiring, track, box) }
+    prove every track in trunks { may_follow(wiring, track, box + 1) }
+    prove every track in below { may_follow(wiring, track, box + 1) }
     @side(box, :input).tracks = risers.filter(track => used.has(track))
+    prove @suits(wiring)
     @side(box, :output).tracks = trunks.filter(track => used.has(track))
+    prove @suits(wiring)
     @side(box, :equipment).tracks = below.filter(track => used.has(track))
 
     for id in rising {
-      rules =
-        partners[id].map(target => wiring.ports[target]).filter(port => port.arrow.role is :rule)
-      first = rules.map(port => port.box).min() else panic("a track over the row leads to a rule")
-      @side(first, :rule).tracks.push(:over(id))
+      invariant @suits(wiring)
+
+      @side(first_rule_box(wiring, id, partners), :rule).tracks.push(:over(id))
     }
   }
+}
+
+// Returns the first box that takes an output as a rule.
+fn first_rule_box(wiring: Wiring, output: PortId, partners: [List<PortId>]) -> Size {
+  proved require has_targets(partners, wiring)
+  claim may_follow(wiring, :over(output), result)
+
+  rules = partners[output].map(id => wiring.ports[id]).filter(port => port.arrow.role is :rule)
+  rules.map(port => port.box).min() else panic("a track over the row leads to a rule")
 }
