@@ -10,7 +10,7 @@ pub table Style | size: Int | line_height: Int {
   heading       | 24        | 30
 }
 
-pub data Block { lines: List<Text>, width: Int, height: Int }
+pub data Block { lines: List<Text>, width: Size, height: Size }
 
 // Helvetica's widths from the space to the tilde, in thousandths of the font's size.
 const ascii_widths = [
