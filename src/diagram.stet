@@ -6,6 +6,7 @@ import ./labels { Caption, Label, Labels }
 import ./routes { End, Route, Track }
 import ./ruler { Plan, Ruler, label_inset, label_offset }
 import ./seating { Seating }
+import ./wiring { Wiring }
 
 pub data PlacedBox { rect: Rect, caption: Caption }
 pub data Line { from: End, to: End, points: List<Point> }
@@ -25,9 +26,53 @@ pub data Diagram {
   marks: List<Mark>,
 }
 
-type Grid { plan: Plan, x: Ruler, y: Ruler }
+type Grid { plan: Plan, x: Ruler, y: Ruler, boxes: List<PlacedBox> }
+  claim @boxes.size == @x.boxes.size and @boxes.size == @y.boxes.size
+  claim every at, box in @boxes { box.rect.x == @x.boxes[at] and box.rect.y == @y.boxes[at] }
+  claim @x.is_right(@plan.wiring) and @y.is_right(@plan.wiring)
+
+// Whether a line's end, if it's at a port, meets that box on the side of the port's role. `outer`
+// is the line's next point from there.
+pub spec fn meets_side(
+  wiring: Wiring,
+  boxes: [PlacedBox],
+  end: End,
+  tip: Point,
+  outer: Point,
+) -> Bool {
+  :port(id) = end else return true
+  wiring.ports.get(id) is some(port)
+    and boxes.get(port.box) is some(box)
+    and box.rect.is_met(port.arrow.role, outer, tip)
+}
+
+pub spec fn Line.meets_sides(self, wiring: Wiring, boxes: [PlacedBox]) -> Bool {
+  last = @points.size - 1
+  last > 0
+    and meets_side(wiring, boxes, @from, @points[0], @points[1])
+    and meets_side(wiring, boxes, @to, @points[last], @points[last - 1])
+}
 
 pub fn Diagram.new(book: Book, sheet: Sheet) -> Diagram {
+  // Every arrow meets the side that belongs to its role.
+  claim every line in result.lines { line.meets_sides(sheet.wiring, result.boxes) }
+
+  // There's a line between just the ends that the wiring joins.
+  claim every from: End {
+    every to: End {
+      routes.are_joined(sheet.wiring, from, to)
+        == any line in result.lines { line.from == from and line.to == to }
+    }
+  }
+
+  // The boxes go down the diagonal, so none overlaps another.
+  claim result.boxes.size == sheet.boxes.size
+  claim every at, box in result.boxes {
+    every earlier in result.boxes[..at] {
+      earlier.rect.x.to < box.rect.x.from and earlier.rect.y.to < box.rect.y.from
+    }
+  }
+
   planned = routes.plan(sheet.wiring)
   plan = Plan {
     wiring: sheet.wiring,
@@ -36,16 +81,12 @@ pub fn Diagram.new(book: Book, sheet: Sheet) -> Diagram {
     edge_tracks: routes.edge_tracks(sheet.wiring),
   }
 
-  grid = Grid { x: Ruler.new(plan, :x), y: Ruler.new(plan, :y), plan }
-  captions = grid.plan.labels.captions
+  grid = Grid.new(plan)
   placed_labels = grid.place_labels()
   Diagram {
     width: grid.x.length,
     height: grid.y.length,
-    boxes: List.filled_by(captions.size, box => PlacedBox {
-      rect: grid.box(box),
-      caption: captions[box],
-    }),
+    boxes: grid.boxes,
     lines: planned.map(route => grid.trace_route(route)),
     marks: placed_labels
       .filter(placed => placed.label.is_marked)
@@ -54,50 +95,87 @@ pub fn Diagram.new(book: Book, sheet: Sheet) -> Diagram {
   }
 }
 
-fn Grid.box(self, box: Size) -> Rect { Rect { x: @x.boxes[box], y: @y.boxes[box] } }
+fn Grid.new(take plan: Plan) -> Grid {
+  proved require plan.seating.suits(plan.wiring)
+  claim result.plan.wiring == old plan.wiring and result.boxes.size == old plan.labels.captions.size
+
+  (x, y) = (Ruler.new(plan, :x), Ruler.new(plan, :y))
+  captions = plan.labels.captions
+  boxes = List.filled_by(captions.size, box => PlacedBox {
+    rect: Rect { x: x.boxes[box], y: y.boxes[box] },
+    caption: captions[box],
+  })
+
+  Grid { plan, x, y, boxes }
+}
 
 // The x of a vertical track, or the y of a horizontal one.
-fn Grid.position(self, track: Track) -> Int {
-  @x.tracks.get(track) else @y.tracks.get(track) else panic("every track in use has a place")
+fn Grid.position(self, track: Track, axis: Axis) -> Int {
+  claim ruler.is_placed(@plan.wiring, if axis is :x { @x.boxes } else { @y.boxes }, track, result)
+
+  if axis is :x { @x.tracks[track] } else { @y.tracks[track] }
 }
 
 fn Grid.position_at(self, end: End) -> Int {
-  match end {
-    :port(id) => @position(:port(id))
-    :edge(index) => @position(@plan.edge_tracks[index])
+  (_, role) = @side_at(end)
+  track = match end {
+    :port(id) => Track.port(id)
+    :edge(index) => @plan.edge_tracks[index]
   }
+
+  @position(track, axis_of(role).other())
 }
 
 // The box or the sheet's edge that a line ends on, and which side of it.
 fn Grid.side_at(self, end: End) -> (Rect, Role) {
   match end {
-    :port(id) => (@box(@plan.wiring.ports[id].box), @plan.wiring.ports[id].arrow.role)
+    :port(id) => (@boxes[@plan.wiring.ports[id].box].rect, @plan.wiring.ports[id].arrow.role)
     :edge(index) => (Rect { x: @x.edges, y: @y.edges }, @plan.wiring.outside[index].arrow.role)
   }
 }
 
 fn Grid.trace_route(self, route: Route) -> Line {
+  proved require routes.is_sound(@plan.wiring, route)
+  claim result.from == route.from
+    and result.to == route.to
+    and result.meets_sides(@plan.wiring, @boxes)
+
   (source, source_role) = @side_at(route.from)
   (target, target_role) = @side_at(route.to)
-  positions = route.tracks.map(track => @position(track))
-
-  var at = source.point_off(source_role, positions[0], 0), heading = axis_of(source_role)
+  var heading = axis_of(source_role), along = @position(route.tracks[0], heading.other())
+  var at = source.point_off(source_role, along, 0)
   var points: List<Point> = [at]
-  for position in positions[1..] {
-    if heading is :x { at.x = position } else { at.y = position }
+  for turn in 1..route.tracks.size {
+    invariant points.size == turn and points[turn - 1] == at
+    invariant (heading == axis_of(source_role)) == (turn % 2 == 1)
+    invariant along == if heading is :x { at.y } else { at.x }
+    invariant @is_on(route.tracks[turn - 1], heading.other(), at)
+    invariant if turn > 1 {
+      @is_on(route.tracks[turn - 2], heading, at)
+    } else {
+      at == source.point_off(source_role, along, 0)
+    }
+
+    invariant if turn > 1 {
+      meets_side(@plan.wiring, @boxes, route.from, points[0], points[1])
+    }
+
+    along = @position(route.tracks[turn], heading)
+    if heading is :x { at.x = along } else { at.y = along }
     heading = heading.other()
     points.push(at)
   }
 
-  tip = target.point_off(target_role, positions[positions.size - 1], 0)
-  points.push(tip)
-
-  // A wrong picture could be filed as a quality record, so it's better to draw none.
-  leaves_right = route.from is :edge(_) or source.is_met(source_role, points[1], points[0])
-  arrives_right = route.to is :edge(_) or target.is_met(target_role, at, tip)
-  if not (leaves_right and arrives_right) { panic("an arrow misses the side of its role") }
-
+  points.push(target.point_off(target_role, along, 0))
   Line { from: route.from, to: route.to, points }
+}
+
+// Whether a point's coordinate on one axis is where a track may be.
+spec fn Grid.is_on(self, track: Track, axis: Axis, point: Point) -> Bool {
+  match axis {
+    :x => ruler.is_placed(@plan.wiring, @x.boxes, track, point.x)
+    :y => ruler.is_placed(@plan.wiring, @y.boxes, track, point.y)
+  }
 }
 
 fn Grid.mark(self, at: End) -> Mark {

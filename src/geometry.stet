@@ -49,7 +49,8 @@ pub fn Rect.rect_off(self, role: Role, along: Span, depth: Int, thickness: Int) 
   }
 }
 
-// Whether a line from `outer` to `tip` meets the role's side squarely, from outside the box.
+// Whether a line from `outer` to `tip` meets the role's side squarely, from outside the box. Only
+// claims use this, and the code that places a line mustn't, or one slip could change both.
 pub fn Rect.is_met(self, role: Role, outer: Point, tip: Point) -> Bool {
   match role {
     :input => tip.x == @x.from and outer.x < tip.x and outer.y == tip.y and @y.surrounds(tip.y)
