@@ -26,6 +26,37 @@ pub fn Sheet.number(self) -> Text { @subject.map(node => node.number()) else ove
 
 pub fn file_name(sheet_number: Str) -> Text { "{sheet_number}.svg" }
 
+// A box has the number of the sheet that details it, which refers back to the sheet that it's on.
+pub proof fn references_agree(
+  process: Outline,
+  above: Sheet,
+  id: ActivityId,
+  box: Node,
+  detail: Sheet,
+) {
+  require is_tree(process.activities) and is_detail(above, process, id) and above.boxes.has(box)
+  require is_detail(detail, process, box.id)
+  claim detail.number() == box.number()
+  claim detail.subject is some(node) and node.parent_number() == above.number()
+
+  prove shows_steps(above, process, id) and shows_steps(detail, process, box.id)
+
+  if detail.subject is some(node) { numbering.numbers_are_unique(process.activities, node, box) }
+}
+
+// The top activity's sheet is A0, and has no parent but the overview.
+pub proof fn top_is_a0(process: Outline, detail: Sheet) {
+  require is_tree(process.activities) and is_detail(detail, process, outline.top)
+  claim detail.number() == "A0"
+  claim detail.subject is some(node) and node.parent_number() is none
+
+  prove shows_steps(detail, process, outline.top)
+
+  if detail.subject is some(node) {
+    numbering.numbers_are_unique(process.activities, node, numbering.top_node())
+  }
+}
+
 pub fn Book.new(take process: Outline) -> Book {
   proved require process.activities.size > 0 and is_tree(process.activities)
   claim order.is_rearranged(result.process.activities, old process.activities)

@@ -58,6 +58,7 @@ pub spec fn is_right(activities: [Activity], node: Node) -> Bool {
 pub proof fn numbers_are_unique(activities: [Activity], a: Node, b: Node) {
   require is_tree(activities) and is_right(activities, a) and is_right(activities, b)
   claim (written(a.path) == written(b.path)) == (a.id == b.id)
+  claim (a.path == b.path) == (a.id == b.id)
 
   is_written_one_way(a.path, b.path)
   has_one_path(activities, a.path, b.path)

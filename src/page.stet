@@ -19,10 +19,19 @@ pub const signature = "Drawn by Four Sided Process Sheets"
 pub data Page { file_name: Text, svg: Text }
 
 pub fn render_all(book: Book) -> List<Page> {
+  // Each sheet becomes one page, which is named by its number.
+  claim result.size == book.details.size + 1
+    and result[0].file_name == "{book.overview.number()}.svg"
+  claim every at, sheet in book.details.values() {
+    result[at + 1].file_name == "{sheet.number()}.svg"
+  }
+
   [render(book, book.overview)] + book.details.map((_, sheet) => render(book, sheet))
 }
 
 fn render(book: Book, sheet: Sheet) -> Page {
+  claim result.file_name == "{sheet.number()}.svg"
+
   diagram = Diagram.new(book, sheet)
   subject = sheet.subject else sheet.boxes[0]
   heading = "{sheet.number()} · {book.activity(subject).title}"
