@@ -12,6 +12,9 @@ const sheets_differ: u8 = 1
 const bad_input: u8 = 2
 const lost_output: u8 = 3
 
+// Files only change through replace_sheets, whose own claims say which it may remove.
+claim never uses files except [files.read, folder.replace_sheets]
+
 // Draws a nested list of activities as four-sided process sheets.
 type Command =
   | draw(file: cli.File, Draw)  // write the sheets as SVG files, and list the differences
