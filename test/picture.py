@@ -10,7 +10,7 @@ WIDTHS = {letter: width for width, letters in {
 
 
 def words(element):
-    return " ".join(text.text for text in element.iter("text"))
+    return " ".join(text.text or "" for text in element.iter("text"))
 
 
 def points(text):

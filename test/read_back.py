@@ -193,7 +193,9 @@ def expected_labels(process, own, steps, lines, tags):
 
 
 def check_labels_and_marks(process, own, steps, diagram, lines, tags):
-    """Each arrow has its own name beside it, and just those that differ have a tag and a mark."""
+    """Each arrow has its own name beside it, and just those that differ have a tag and a mark. Returns
+    the ends that have a ring.
+    """
     ends, stubs = read_ends(lines), read_stubs(diagram)
     for end, point in {**ends, **stubs}.items():
         if end[0] in ["outside", "stub"]:
@@ -209,15 +211,32 @@ def check_labels_and_marks(process, own, steps, diagram, lines, tags):
     ringed = []
     for ring in diagram.findall("g[@class='mark']/circle"):
         center, radius = (int(ring.get("cx")), int(ring.get("cy"))), int(ring.get("r"))
-        [end] = [end for end, point in ends.items() if math.dist(center, point) < radius]
-        assert seen_from(ends[end], end[1], around([center]))[1] == 0, f"the ring at {end} is off its line"
-        ringed.append(end)
+        inside = [end for end, point in ends.items() if math.dist(center, point) < radius]
+        assert len(inside) == 1, f"the ring at {center} is around {inside}"
+        ringed += [end for end in inside if seen_from(ends[end], end[1], around([center]))[1] == 0]
     assert sorted(ringed) == sorted(end for end, (_, its_tags) in labels.items() if its_tags)
+    return ringed
 
+
+def check_inks(sheet, diagram, numbers, lines, ringed):
+    """Everything shows on white paper. A line has its color in the key, or is red if it was added."""
+    def is_dark(color):
+        return re.fullmatch("#[0-9a-f]{6}", color) and sum(bytes.fromhex(color[1:])) < 3 * 150
+
+    assert all(is_dark(group.get("fill")) for group in sheet.iter("g") if group.findall("text"))
+    assert all(int(part.get("stroke-width")) > 0 for part in diagram.iter() if part.get("stroke"))
     assert all(mark.get("stroke") == RED for mark in diagram.findall("g[@class='mark']"))
+
+    key = {sample.findtext("title").split()[0].lower(): sample.find("path").get("stroke")
+           for sample in sheet.findall("g[@class='footer']/g[@class='arrow']")}
+    assert len({RED, *key.values()}) == 6 and all(map(is_dark, key.values()))
     for (source, target, _), group in zip(lines, diagram.findall("g[@class='arrow']")):
-        is_added = any(end[0] == "outside" and end in ringed for end in [source, target])
-        assert (group.find("path").get("stroke") == RED) == is_added, (source, target)
+        edge = next((end for end in [source, target] if end[0] == "outside"), None)
+        if edge:
+            color = RED if edge in ringed else key[edge[1]]
+        else:
+            color = key["feedback" if numbers.index(target[0]) < numbers.index(source[0]) else "output"]
+        assert group.find("path").get("stroke") == group.find("polygon").get("fill") == color, (source, target)
 
 
 def check_heading(sheet, number, title, parent_sheet):
@@ -273,7 +292,8 @@ def check_sheet(process, number, parent, parent_sheet, tags):
     check_lines(process, parent, steps, boxes, lines)
     check_flow(process, steps, {name: rect_area(box.find("rect")) for name, box in boxes.items()}, lines)
     check_legible(sheet, diagram, boxes, lines)
-    check_labels_and_marks(process, own, steps, diagram, lines, tags)
+    ringed = check_labels_and_marks(process, own, steps, diagram, lines, tags)
+    check_inks(sheet, diagram, list(steps), lines, ringed)
     check_footer(process, {**own, **steps}, sheet, tags)
 
     links = {link[0].get("id"): link.get("href") for link in diagram.findall("a")}
