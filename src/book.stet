@@ -39,8 +39,6 @@ pub proof fn references_agree(
   claim detail.number() == box.number()
   claim detail.subject is some(node) and node.parent_number() == above.number()
 
-  prove shows_steps(above, process, id) and shows_steps(detail, process, box.id)
-
   if detail.subject is some(node) { numbering.numbers_are_unique(process.activities, node, box) }
 }
 
@@ -49,12 +47,6 @@ pub proof fn top_is_a0(process: Outline, detail: Sheet) {
   require is_tree(process.activities) and is_detail(detail, process, outline.top)
   claim detail.number() == "A0"
   claim detail.subject is some(node) and node.parent_number() is none
-
-  prove shows_steps(detail, process, outline.top)
-
-  if detail.subject is some(node) {
-    numbering.numbers_are_unique(process.activities, node, numbering.top_node())
-  }
 }
 
 pub fn Book.new(take process: Outline) -> Book {
@@ -91,7 +83,6 @@ fn detail_sheets(process: Outline) -> Map<ActivityId, Sheet> {
   var details = Map<ActivityId, Sheet>(), found = 0
   nodes = numbering.all_nodes(process.activities)
   for at, node in nodes {
-    invariant every id, sheet in details { is_detail(sheet, process, id) }
     invariant every id, activity in process.activities {
       details.has(id) == (activity.steps.size > 0 and any done in nodes[..at] { done.id == id })
     }

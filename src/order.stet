@@ -14,14 +14,6 @@ pub spec fn is_rearranged(now: [Activity], listed: [Activity]) -> Bool {
 pub proof fn stays_a_tree(now: [Activity], listed: [Activity]) {
   require is_rearranged(now, listed) and is_tree(listed)
   claim is_tree(now)
-
-  prove every id, activity in now { activity.steps.all_distinct(step => step) } by {
-    permutation_distinct(activity.steps, listed[id].steps, step => step)
-  }
-
-  prove every id, activity in now {
-    every step: Size { activity.steps.has(step) == listed[id].steps.has(step) }
-  }
 }
 
 // Puts each activity's steps in the order in which they're drawn and numbered.
@@ -31,8 +23,6 @@ pub fn arrange(edit process: Outline) {
 
   var places = List.filled(process.activities.size, 0)
   for id in 0..process.activities.size {
-    invariant is_rearranged(process.activities, old process.activities)
-
     listed = process.activities[id].steps
     wired = wiring.connect(listed.map(step => process.activities[step]), Set(), process.bundles)
     var feeds = List.filled(listed.size, List<Int>())

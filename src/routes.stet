@@ -143,12 +143,6 @@ pub fn plan(wiring: Wiring) -> List<Route> {
       is_sound(wiring, route) and are_joined(wiring, route.from, route.to)
     }
 
-    invariant every link in wiring.links {
-      any route in routes {
-        route.from == :port(link.from) and route.to == :port(link.to)
-      }
-    }
-
     invariant every done in 0..index {
       every id in wiring.outside[done].ports {
         any route in routes {

@@ -87,11 +87,7 @@ pub fn Ruler.new(plan: Plan, axis: Axis) -> Ruler {
     ruler.add_tracks(plan.seating.side(box, last).tracks, proof_only(plan.wiring))
   }
 
-  for role in crossing {
-    invariant ruler.is_right_so_far(plan.wiring) and ruler.boxes.size == plan.labels.captions.size
-
-    ruler.add_spares(plan, role, axis)
-  }
+  for role in crossing { ruler.add_spares(plan, role, axis) }
 
   ruler.length += box_gap
   ruler.add_tracks(plan.buses(last).reversed(), proof_only(plan.wiring))
@@ -163,13 +159,10 @@ fn Ruler.add_ports(edit self, slots: [Slot], box: Span, wiring: ProofOnly<Wiring
     and slack * slots.size + slots.sum(slot => slot.before + slot.after) <= box.to - box.from
   var at = box.from
   for done, slot in slots {
-    invariant @is_right_so_far(wiring) and @can_go_on(wiring)
     invariant box.from <= at
       and at + slack * (slots.size - done) + slots[done..].sum(each => each.before + each.after)
         <= box.to
 
-    prove slots[done + 1..].sum(each => each.before + each.after) >= 0
-    prove box.from < at + slack + slot.before < box.to
     @tracks[slot.track] = at + slack + slot.before
     at += slack + slot.before + slot.after
   }

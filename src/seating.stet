@@ -38,11 +38,7 @@ pub fn Seating.new(box_count: Size, wiring: Wiring, planned: [Route]) -> Seating
   claim result.suits(wiring)
 
   var seating = Seating { sides: List.filled(box_count, [Side {}, Side {}, Side {}, Side {}]) }
-  for id, port in wiring.ports {
-    invariant seating.suits(wiring)
-
-    seating.side(port.box, port.arrow.role).ports.push(id)
-  }
+  for id, port in wiring.ports { seating.side(port.box, port.arrow.role).ports.push(id) }
 
   partners = partners_of(wiring)
   seating.order_ports(wiring, partners)
@@ -75,8 +71,6 @@ fn Seating.order_ports(edit self, wiring: Wiring, partners: [List<PortId>]) {
 
   var positions = List.filled(wiring.ports.size, 0)
   for box in 0..@sides.size {
-    invariant @suits(wiring)
-
     edit outputs = @side(box, :output).ports
     outputs.sort_by(id => output_rank(wiring, box, partners[id]))
     for position, id in outputs { positions[id] = position }
@@ -86,8 +80,6 @@ fn Seating.order_ports(edit self, wiring: Wiring, partners: [List<PortId>]) {
     invariant @suits(wiring)
 
     for role in [Role.input, Role.rule, Role.equipment] {
-      invariant @suits(wiring)
-
       @side(box, role).ports.sort_by(id => entry_rank(wiring, id, partners[id], positions))
     }
   }

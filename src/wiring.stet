@@ -118,13 +118,7 @@ fn ports_of(boxes: [Activity]) -> List<Port> {
   }
 
   var ports = List<Port>()
-  for box, activity in boxes {
-    invariant every port: Port {
-      ports.has(port) == (port.box < box and boxes[port.box].arrows.has(port.arrow))
-    }
-
-    ports += activity.arrows.map(arrow => Port { box, arrow })
-  }
+  for box, activity in boxes { ports += activity.arrows.map(arrow => Port { box, arrow }) }
 
   ports
 }
@@ -145,8 +139,6 @@ fn Directory.new(ports: [Port], bundles: Bundles) -> Directory {
 
   var directory = Directory {}
   for id, port in ports {
-    invariant directory.lists(ports, id, bundles)
-
     edit by_name = if port.arrow.role is :output { directory.makers } else { directory.takers }
     file_under(edit by_name, bundles.expand(port.arrow.name), id)
   }
@@ -320,7 +312,6 @@ fn Directory.crossing(
   prove every plain: Arrow { parts.has(plain) == bundles.covers(port.arrow, plain) }
   var crossing = List<Arrow>()
   for at, part in parts {
-    invariant crossing.size <= at
     invariant if crossing.size == at { crossing == parts[..at] }
     invariant every plain: Arrow {
       crossing.has(plain)
@@ -328,16 +319,7 @@ fn Directory.crossing(
     }
 
     partners = @partners(port, part.name, ports, bundles)
-    prove every id, other in ports {
-      partners.has(id) == is_other_end(other, port, part.name, bundles)
-    }
 
-    prove if partners.first() is some(id) {
-      partners.has(id) and is_other_end(ports[id], port, part.name, bundles)
-    }
-
-    prove crosses_at(port, part, ports, on_parent, bundles)
-      == (partners.is_empty() or on_parent.has(part))
     if partners.is_empty() or on_parent.has(part) { crossing.push(part) }
   }
 

@@ -32,21 +32,4 @@ proof fn crosses_at_a_port(
       and port.box < steps.size
       and process.activities[steps[port.box]].arrows.has(port.arrow)
   }
-
-  prove every port in ports {
-    if port.arrow.role == plain.role {
-      (any other in ports {
-        wiring.is_other_end(other, port, plain.name, process.bundles)
-      })
-        == any other in 0..steps.size {
-          other != port.box and has_other_end(process, steps[other], plain)
-        }
-    }
-  }
-
-  prove every port in ports {
-    if wiring.crosses_at(port, plain, ports, on_parent, process.bundles) {
-      has_arrow(process, steps[port.box], plain) and crosses_edge(process, parent, plain)
-    }
-  }
 }

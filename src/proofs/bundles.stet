@@ -42,7 +42,6 @@ pub proof fn Bundles.plain_stands_for_itself(self, name: Text, part: Text, other
   require @stands_for(name, part)
   claim @stands_for(part, other) == (other == part)
 
-  prove @is_inside(part, part, 0)
   prove every depth: Size {
     if @is_inside(other, part, depth) { other == part }
   } by {
