@@ -114,9 +114,19 @@ fn detail_sheet(process: Outline, node: Node, found: Int) -> Sheet {
   }
 
   sheet.findings = findings_for(differences, node.number(), found)
-  sheet.wiring.add_stubs(differences.keys()
-    .filter_map(difference => if difference is :lost(arrow) { arrow } else { none }))
+  sheet.wiring.add_stubs(lost_arrows(differences))
+
+  // These are the parts of is_detail, which is slow to prove all at once.
+  prove shows_steps(sheet, process, node.id) and shows_arrows(sheet, process)
+  prove finds_differences(sheet, process, node.id)
+  prove shows_edge(sheet, process, node.id)
   sheet
+}
+
+fn lost_arrows(differences: Set<Difference>) -> List<Arrow> {
+  claim every arrow: Arrow { result.has(arrow) == differences.has(:lost(arrow)) }
+
+  differences.filter_map(difference => if difference is :lost(arrow) { arrow } else { none })
 }
 
 fn findings_for(differences: Set<Difference>, number: Str, found: Int) -> Map<Difference, Finding> {

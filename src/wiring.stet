@@ -123,11 +123,11 @@ fn ports_of(boxes: [Activity]) -> List<Port> {
   ports
 }
 
-// Whether the directory has just the first `count` ports, under each plain arrow that they carry.
-spec fn Directory.lists(self, ports: [Port], count: Int, bundles: Bundles) -> Bool {
+// Whether the directory has each port under just the plain arrows that it carries.
+spec fn Directory.lists(self, ports: [Port], bundles: Bundles) -> Bool {
   every name: Text {
     every id: PortId {
-      carries = id < count and id < ports.size and bundles.stands_for(ports[id].arrow.name, name)
+      carries = id < ports.size and bundles.stands_for(ports[id].arrow.name, name)
       (@makers.get(name) else []).has(id) == (carries and ports[id].arrow.role is :output)
         and (@takers.get(name) else []).has(id) == (carries and ports[id].arrow.role is not :output)
     }
@@ -135,7 +135,7 @@ spec fn Directory.lists(self, ports: [Port], count: Int, bundles: Bundles) -> Bo
 }
 
 fn Directory.new(ports: [Port], bundles: Bundles) -> Directory {
-  claim result.lists(ports, ports.size, bundles)
+  claim result.lists(ports, bundles)
 
   var directory = Directory {}
   for id, port in ports {
@@ -170,7 +170,7 @@ fn Directory.partners(
   ports: [Port],
   bundles: Bundles,
 ) -> List<PortId> {
-  proved require @lists(ports, ports.size, bundles)
+  proved require @lists(ports, bundles)
   claim every id: PortId {
     result.has(id) == (id < ports.size and is_other_end(ports[id], port, name, bundles))
   }
@@ -180,7 +180,7 @@ fn Directory.partners(
 }
 
 fn Directory.links(self, ports: [Port], bundles: Bundles) -> Set<Link> {
-  proved require @lists(ports, ports.size, bundles)
+  proved require @lists(ports, bundles)
   claim every link: Link {
     result.has(link)
       == (link.from < ports.size
@@ -204,7 +204,7 @@ fn Directory.links(self, ports: [Port], bundles: Bundles) -> Set<Link> {
 }
 
 fn Directory.fed_by(self, port: Port, ports: [Port], bundles: Bundles) -> List<PortId> {
-  proved require @lists(ports, ports.size, bundles)
+  proved require @lists(ports, bundles)
   claim every id: PortId {
     result.has(id) == (id < ports.size and feeds(port, ports[id], bundles))
   }
@@ -232,7 +232,7 @@ fn Directory.outside(
   on_parent: Set<Arrow>,
   bundles: Bundles,
 ) -> Map<Arrow, List<PortId>> {
-  proved require @lists(ports, ports.size, bundles)
+  proved require @lists(ports, bundles)
   claim every id, port in ports {
     every plain: Arrow {
       crosses_at(port, plain, ports, on_parent, bundles)
@@ -301,7 +301,7 @@ fn Directory.crossing(
   on_parent: Set<Arrow>,
   bundles: Bundles,
 ) -> List<Arrow> {
-  proved require @lists(ports, ports.size, bundles)
+  proved require @lists(ports, bundles)
   claim every plain: Arrow {
     bundles.carries(result, plain) == crosses_at(port, plain, ports, on_parent, bundles)
   }
