@@ -56,15 +56,28 @@ Drawing into a folder again removes the sheets that were drawn there before, inc
 
 ## What's proved and what's tested
 
-**Proved**
-- Given the arrows on a box and the outside arrows on its detail sheet, the differences found are exactly the arrows that one has and the other lacks, role by role, after bundles are expanded. Expanding a bundle, finding the outside arrows and drawing the marks are only tested.
-- Counting boxes down from the top by the positions in an activity's number leads to that activity. Writing the number out, and the links and file names made from it, are only tested.
-- A file is only removed after it has been recognized as one of this program's sheets, and a sheet is only written under a name that's free. Recognizing a sheet is only tested.
+The proofs start from the activities, arrows and bundles that were read from the list, and stop before the SVG is written. They're about runs that finish. That the program doesn't stop on a valid list is only tested.
 
-**Checked on every run:** each arrow meets the side of its role, squarely and from outside the box. If one didn't, the program would stop before writing anything.
+**Proved**
+- **Sides.** In the layout, every line meets its box on the side of its role, squarely and from outside. The boxes go down the diagonal, and don't overlap. Drawing the layout as SVG, with its curves and arrowheads, is only tested, and so is which edge of the sheet an outside arrow ends on.
+- **Bundles.** A bundle expands to just the plain arrows that are inside it, at any depth.
+- **Connections.** Each box has the arrows that its activity lists. The layout has a line from an output to every other box's arrow that takes it, and to no other box. The lines at a detail sheet's edge are for just the arrows that cross it, by the rule under "The list". That forks and joins suggest no other connection is only tested.
+- **Differences.** A detail sheet's findings are exactly the plain arrows that its box has and that don't cross its edge, and those that cross it and aren't on the box, role by role. Each one that disappears is given a stub. An arrow is chosen for a mark just if it has such a part, at the box for one that disappears and at the edge for either kind. A box is given a warning just if its detail sheet has findings. Placing and drawing the marks, their tags and sentences, the count on a box, the report and the exit code are only tested.
+- **Steps.** The activities form one tree, and ordering them changes nothing but the order of each one's steps. Just the activities that have steps get a detail sheet, with one box for each step. That the order follows the flow is only tested.
+- **References.** Counting boxes down from the top by an activity's number leads to that activity. Two activities never share a number, and none has two. A box has the number of its detail sheet, whose parent's number is that of the sheet with the box, and each sheet's file is named by its number. Putting those numbers in the headings, boxes and links is only tested.
+- **Files.** A file is only removed after it has been recognized as one of this program's sheets, a sheet is only written under a name that's free, and no other code changes a file. Recognizing a sheet is only tested.
+
+src/agreement.stet defines a right sheet for these proofs, and `stet prove --list-claims` prints every claim.
+
+**Checked on every run:** the search for the order of flow gives every step a place. If it didn't, the program would stop before writing anything.
 
 **Only tested**
-- test/read_back.py reads random processes back from their SVG files, and compares the boxes, arrows, sides, marks and links with a separate model. It also follows the ink, to see that no fork or join suggests a connection that isn't there.
-- On random processes, no line runs through a box or a label, no labels overlap, and feedback goes over or under as it should. Text is measured as Helvetica, and letters outside the Latin alphabet are estimated.
-- Only an arrow in a loop runs backward.
+- Reading the list: indents, quotes, spellings and mistakes.
+- test/read_back.py draws the example, some awkward lists and 120 random processes, reads the SVG files back, and compares them with a separate model, test/model.py. It checks:
+  - every word of the headings, boxes, labels, notes and reports, and every link
+  - that each line joins the right ends on the right sides, and that following its ink leads nowhere else
+  - that each label is beside its own arrow, and each ring, stub and tag is at the arrow that differs
+  - that only an arrow in a loop runs backward, and that it goes over or under as it should
+  - that no line runs through a box or a label, no text overlaps or leaves the page, and each line has its color in the key
+- Text is measured as Helvetica. Characters outside ASCII, apart from accented forms of its letters, are estimated, and only a few of them are tested.
 - Two runs into one folder take turns, and a run that's cut short never leaves old sheets beside new ones.
