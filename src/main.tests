@@ -88,6 +88,17 @@ test "a picture that only quotes the signature isn't taken for a sheet" with sce
   })
 }
 
+test "a poster with a sheet pasted into it isn't taken for a sheet" with scenarios {
+  with_list(nested, () => {
+    expect run_command("draw list -o out").exit_code == 0
+    sheet = read_file("out/A0.svg") else panic("Make has a sheet")
+    poster = "<svg><desc>For the audit</desc>{sheet}</svg>"
+    write_file("out/A3.svg", poster)
+    expect run_command("draw list -o out").exit_code == 0
+    expect read_file("out/A3.svg") == poster
+  })
+}
+
 test "nothing changes if a file is in the way, or the list is wrong" with scenarios {
   with_list("- Old\n  - Step\n", () => {
     expect run_command("draw list -o out").exit_code == 0
