@@ -1,4 +1,5 @@
 // Saves the sheets in a folder that may also hold older sheets, and files of the user's own.
+import html
 import io
 import ./page { Page, signature }
 
@@ -32,10 +33,28 @@ fn is_sheet_name(file_name: Str) -> Bool {
   number == "-0" or number.split('.').all(part => part.parse_digits(10) is not none)
 }
 
-// The signature has to be the picture's description, since a file of the user's may quote it. An
-// editor may have added attributes to the opening tag.
 fn is_own_sheet(path: Path) -> Bool {
-  io.stat(path)?.kind == :file and io.read(path).contains(">{signature}</desc>")
+  io.stat(path)?.kind == :file and description(io.read(path).utf8_lossy()) == signature
+}
+
+// Returns the description of the whole picture. One that's deeper describes a part of it, such as a
+// sheet that the user has pasted in.
+fn description(svg: Str) -> Text? {
+  var depth = 0, found: Text? = none
+  for token in html.tokenizer(svg) {
+    match token {
+      :start(tag) if not tag.is_self_closing => {
+        if depth == 1 and tag.name == "desc" { found = "" }
+        depth += 1
+      }
+      :text(words) => if edit found is some(so_far) { so_far.add(words) }
+      :end(_) if found is not none => return found
+      :end(_) => depth -= 1
+      else => {}
+    }
+  }
+
+  none
 }
 
 expect ["A-0.svg", "A0.svg", "A12.3.svg"].all(name => is_sheet_name(name))
