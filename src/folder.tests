@@ -1,3 +1,4 @@
+import file_details
 import system { FakeDisk }
 import ./book { Book }
 import ./outline
@@ -44,4 +45,24 @@ test "an edited sheet is removed, and a picture that holds one is kept" (changes
   replace_sheets("out", pages)
   is_sheet = changes.all(change => change is :add_prolog | :add_attributes | :add_shapes)
   expect Fs.files.has("out/A3.svg") == not is_sheet
+}
+
+test "a link to a file elsewhere doesn't stop the sheets from being replaced" {
+  pages = pages_of("- Make\n  - Build")
+  replace_sheets("out", pages)
+  io.save("poster.svg", "<svg/>")
+  file_details.make_symlink("../poster.svg", "out/A3.svg")
+
+  expect replace_sheets("out", pages) succeeds
+  expect io.list_names("out") == ["A-0.svg", "A0.svg", "A3.svg"]
+}
+
+test "a link to an approved copy is kept" {
+  pages = pages_of("- Make")
+  replace_sheets("out", pages)
+  io.save("out/approved.svg", pages[0].svg)
+  file_details.make_symlink("approved.svg", "out/A3.svg")
+
+  replace_sheets("out", pages)
+  expect io.exists("out/A3.svg")
 }
