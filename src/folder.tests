@@ -66,3 +66,55 @@ test "a link to an approved copy is kept" {
   replace_sheets("out", pages)
   expect io.exists("out/A3.svg")
 }
+
+type Stranger =
+  | picture
+  | locked_file
+  | folder
+  | link_to_copy
+  | link_to_sheet
+  | link_elsewhere
+  | broken_link
+  | link_to_itself
+
+fn put(stranger: Stranger, name: Str) {
+  path: Path = "out/{name}"
+  match stranger {
+    :picture => io.save(path, "<svg/>")
+    :locked_file => {
+      io.save(path, "<svg/>")
+      file_details.chmod(path, 0)
+    }
+    :folder => io.make_folders(path)
+    :link_to_copy => file_details.make_symlink("approved.svg", path)
+    :link_to_sheet => file_details.make_symlink("A0.svg", path)
+    :link_elsewhere => file_details.make_symlink("../list", path)
+    :broken_link => file_details.make_symlink("gone", path)
+    :link_to_itself => file_details.make_symlink("./{name}", path)
+  }
+}
+
+test "whatever else is in the folder, it's kept, and all the sheets are replaced or none is" {
+  (stranger, name) = (each(Stranger.all), each("A1.svg", "A1.1.svg", "A3.svg", "A9.svg"))
+  old_pages = pages_of("- Old\n - Cut\n - Build\n  - Glue\n - Test\n - Pack\n  - Seal")
+  new_pages = pages_of("- New\n - Cut\n  - Saw\n - Build\n - Test\n  - Weigh")
+  replace_sheets("out", old_pages)
+  io.save("list", "- New")
+  io.save("out/approved.svg", old_pages[0].svg)
+  put(stranger, name)
+  before = io.list("out")
+
+  // A file that can't be read may be an old sheet, so new ones can't go beside it.
+  if stranger is :locked_file {
+    expect replace_sheets("out", new_pages) fails io.Error { reason: :denied, .. }
+    expect io.list("out") == before
+  } else if new_pages.any(page => page.file_name == name) {
+    expect replace_sheets("out", new_pages) fails InTheWay { .. }
+    expect io.list("out") == before
+  } else {
+    expect replace_sheets("out", new_pages) succeeds
+    expect new_pages.all(page => io.read_text("out/{page.file_name}") == page.svg)
+    expect io.list("out").filter(entry => not new_pages.any(page => page.file_name == entry.name))
+      == before.filter(entry => entry.name == name or entry.name == "approved.svg")
+  }
+}
