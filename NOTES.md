@@ -27,5 +27,5 @@
 - Differences are counted by plain arrow, so a bundle of three that disappears is three differences.
 - A line is named where it starts, and again where a bundle changes its name or a difference is marked. An output that only runs straight to the edge is named there.
 - A sheet grows to fit its boxes and its notes, and a word is never split. There's no limit on steps, but a sheet's number has to fit in a file's name, which allows about 120 levels.
-- A file counts as a sheet if it has a sheet's name, and the SVG description of the whole picture is "Drawn by Four Sided Process Sheets". A picture with a sheet inside it doesn't count.
-- If a file that isn't a sheet has a name that a sheet needs, nothing is written.
+- A file counts as a sheet if it has a sheet's name, and the SVG description of the whole picture is "Drawn by Four Sided Process Sheets". A picture with a sheet inside it doesn't count, and nor does a link.
+- Nothing in the folder changes if something that isn't a sheet has a name that a sheet needs, or if a file with a sheet's name can't be read.

@@ -8,33 +8,47 @@ pub data InTheWay { file_name: Text }
 
 // All the old sheets go before any new one is written. Activities may have been renumbered, so a
 // run that stopped halfway would otherwise leave links that lead to the wrong activity.
-pub fn replace_sheets(folder: Path, pages: [Page]) {
-  claim before io.remove(removed, _) { is_own_sheet(removed) returned true }
-  claim never uses files except [files.read, io.make_folders, io.lock, io.remove, io.save_new]
+pub fn replace_sheets(path: Path, pages: [Page]) {
+  claim before io.Folder.remove(_, removed, _) { is_own_sheet(name: removed) returned true }
+  claim never uses files except [
+    files.read,
+    io.Folder.open_or_create,
+    io.Folder.lock,
+    io.Folder.remove,
+    io.Folder.save_new,
+  ]
 
-  io.make_folders(folder)
-  _lock = io.lock("{folder}/")
+  // Nothing is removed until every file has been looked at, since looking may fail.
+  claim before is_own_sheet(_, _) { io.Folder.remove never called }
+
+  folder = io.Folder.open_or_create(path)
+  _lock = folder.lock()
+  var old_sheets = Set<Text>()
+  for name in folder.list_names() {
+    if is_own_sheet(folder, name) { old_sheets.add(name) }
+  }
+
   for page in pages {
-    path: Path = "{folder}/{page.file_name}"
-    if io.exists(path) and not is_own_sheet(path) { fail InTheWay { file_name: page.file_name } }
+    if folder.exists(page.file_name) and not old_sheets.has(page.file_name) {
+      fail InTheWay { file_name: page.file_name }
+    }
   }
 
-  for name in io.list_names(folder) {
-    path: Path = "{folder}/{name}"
-    if is_sheet_name(name) and is_own_sheet(path) { io.remove(path) }
-  }
+  for name in old_sheets { folder.remove(name) }
+  for page in pages { folder.save_new(page.file_name, page.svg) }
+}
 
-  for page in pages { io.save_new("{folder}/{page.file_name}", page.svg) }
+// A link is always the user's, wherever it leads.
+fn is_own_sheet(folder: io.Folder, name: Str) -> Bool {
+  is_sheet_name(name)
+    and folder.stat(name)?.kind == :file
+    and description(folder.read(name).utf8_lossy()) == signature
 }
 
 // A copy that the user has given a name of their own is theirs.
 fn is_sheet_name(file_name: Str) -> Bool {
   number = file_name.strip_prefix("A")?.strip_suffix(".svg") else return false
   number == "-0" or number.split('.').all(part => part.parse_digits(10) is not none)
-}
-
-fn is_own_sheet(path: Path) -> Bool {
-  io.stat(path)?.kind == :file and description(io.read(path).utf8_lossy()) == signature
 }
 
 // Returns the description of the whole picture. One that's deeper describes a part of it, such as a

@@ -90,7 +90,7 @@ fn put(stranger: Stranger, name: Str) {
     :link_to_sheet => file_details.make_symlink("A0.svg", path)
     :link_elsewhere => file_details.make_symlink("../list", path)
     :broken_link => file_details.make_symlink("gone", path)
-    :link_to_itself => file_details.make_symlink("./{name}", path)
+    :link_to_itself => file_details.make_symlink_below(io.Folder.open_to_edit("out"), name, name)
   }
 }
 
