@@ -37,6 +37,18 @@ test "case and spacing don't make a new arrow" {
   expect names_in("Work  order, work ORDER, Öl, öl") == ["Work order", "Öl"]
 }
 
+test "a no-break space is a space" {
+  expect names_in("\u{a0}\"Screws, M3\",\u{a0}\"Nuts, M3\"\u{a0}") == ["Screws, M3", "Nuts, M3"]
+  process = parse("- Top\n  - input\u{a0}: Parts\n  - \u{a0}rule: Plan")
+  expect arrows_of(process.activities[top]) == ["input Parts", "rule Plan"]
+}
+
+test "an invisible character doesn't make a new arrow, and isn't a name" {
+  expect names_in("Work order, Work or\u{ad}der, Work \u{200b} order\u{200b}") == ["Work order"]
+  expect names_in("\u{200b}") fails Mistake { line: 2, problem: :empty_name }
+  expect parse("- \u{200b}") fails Mistake { line: 1, problem: :empty_name }
+}
+
 test "a bundle can be declared anywhere, and shares its spellings with the arrows" {
   process = parse("""
     Bundle "Mix 2:1": Resin, Hardener, resin
