@@ -88,3 +88,65 @@ test "each mistake names its line" {
 test "any text is read or refused, and never panics" (before: Text, after: Text) {
   _ = parse("- Top\n{before}\n  input: {after}") catch _ { return }
 }
+
+// `_` is where any space may go, and `~` is where an invisible character may.
+const with_gaps = """
+  ~#~_A comment
+  ~bun~dle~_~"~Kit,_~small~"~_~:~_~Work~_~or~der~,~_Cups~
+  ~_~
+  ~-~_~Make~_~it~
+  ~ ~ ~in~put~_~:~_~"kit,_small"~,~_~"~Screws~,_M3"~
+  ~ ~ ~*~_~_~rule~_~:~work_~_order~
+  ~ ~ ~-~_~Build~
+  ~   ~ ~out~puts~:~_~cups~,~screws~_~
+  """
+
+table Space | text: Str {
+  plain     | " "
+  tab       | "\t"
+  no_break  | "\u{a0}"
+  narrow    | "\u{202f}"
+  wide      | "\u{3000}"
+}
+
+table Invisible | text: Str {
+  nothing       | ""
+  soft_hyphen   | "\u{ad}"
+  zero_width    | "\u{200b}"
+  joiner        | "\u{200d}"
+  word_joiner   | "\u{2060}"
+  selector      | "\u{fe0f}"
+  order_mark    | "\u{feff}"
+}
+
+// Uses the spaces in turn, and the invisible characters too.
+fn filled(spaces: [Space], invisibles: [Invisible]) -> Text {
+  var source = ""
+  for at, c in with_gaps.char_list() {
+    match c {
+      '_' => source.add(spaces[at % spaces.size].text)
+      '~' => source.add(invisibles[at % invisibles.size].text)
+      else => source.push_char(c)
+    }
+  }
+
+  source
+}
+
+// Names keep their invisible characters, so those are taken out here.
+fn as_seen(process: Outline) -> Text {
+  activities =
+    process.activities.map(activity => "{activity.title}: {arrows_of(activity).join("; ")}")
+  bundles = process.bundles.members.map((name, members) => "{name} = {members.join("; ")}")
+  var seen = (activities + bundles).join("\n")
+  for invisible in Invisible.all[1..] { seen = seen.replace(invisible.text, "") }
+  seen
+}
+
+test "lists that look the same are read the same" (spaces: List<Space>, extra: List<Invisible>) {
+  expect as_seen(parse(filled(spaces + [Space.plain], extra + [Invisible.nothing]))) == """
+    Make it: input Kit, small; input Screws, M3; rule Work order
+    Build: output Cups; output screws
+    Kit, small = Work order; Cups
+    """
+}
