@@ -20,6 +20,7 @@
 - A line of arrows belongs to the nearest activity above it that's indented less, even after that activity's steps.
 - A comment takes a whole line, so `#` can be part of a name.
 - A name is shown as it was first spelled, and an arrow that's listed twice in one role is drawn once.
+- Any kind of space may go between words, but only plain ones may indent. Invisible characters, such as soft hyphens, make no difference to a name, and aren't one by themselves.
 - A bundle may be declared anywhere, and holds for the whole list. One that's declared twice, or is inside itself, is refused.
 - Reading stops at the first mistake. Control characters and marks that change the direction of text are mistakes.
 - An activity with no steps has nothing to disagree with, and no role is required of any activity.

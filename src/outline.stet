@@ -2,6 +2,7 @@
 import unicode
 import ./arrows { Arrow, Role }
 import ./bundles { Bundles }
+import ./spelling
 
 // A position in `Outline.activities`.
 pub type ActivityId = Size
@@ -70,7 +71,7 @@ pub fn parse(source: Str) -> Outline {
   claim if succeeds { result.activities.size > 0 and is_tree(result.activities) }
 
   var reader = Reader {}
-  for index, line in source.trim_prefix("\u{feff}").lines() {
+  for index, line in source.lines() {
     reader.line = index + 1
     reader.read_line(line)
   }
@@ -86,33 +87,32 @@ pub fn parse(source: Str) -> Outline {
 fn Reader.mistake(self, problem: Problem) -> Mistake { Mistake { line: @line, problem } }
 
 fn Reader.read_line(edit self, line: Str) {
-  content = unicode.trim(line)
+  (margin, content) = spelling.cut_margin(line)
   if content.is_empty() or content.starts_with("#") { return }
-  if content.chars.any(c => c != '\t' and c.is_unsafe_to_print()) { fail @mistake(:control_char) }
+  if unicode.trim(line).chars.any(c => c != '\t' and c.is_unsafe_to_print()) {
+    fail @mistake(:control_char)
+  }
 
-  indent = line.skip(0, " ")
-  if not line[indent..].starts_with(content) { fail @mistake(:tab_indent) }
+  spaces = spelling.without_invisible(margin)
+  if spaces.bytes.any(byte => byte != ' ') { fail @mistake(:tab_indent) }
 
-  bulleted = without_bullet(content)
-  (heading, listed) = (bulleted else content).cut(':')
+  (first_word, rest) = unicode.split_prefix_where(content, c => not c.is_space())
+  keyword = spelling.key(first_word)
+  has_bullet = keyword is "-" | "*"
+  (heading, listed) = (if has_bullet { rest } else { content }).cut(':')
   if listed is some(names) and role_named(heading) is some(role) {
-    @add_arrows(indent, role, names)
-  } else if bulleted is some(title) {
-    @add_activity(indent, title)
-  } else if content.lower_ascii().starts_with("bundle ") {
-    @add_bundle(content["bundle ".size..])
+    @add_arrows(spaces.size, role, names)
+  } else if has_bullet {
+    @add_activity(spaces.size, rest)
+  } else if keyword == "bundle" {
+    @add_bundle(rest)
   } else {
     fail @mistake(:unknown_line)
   }
 }
 
-fn without_bullet(content: Str) -> Str? {
-  if content is "-" | "*" { return "" }
-  content.strip_prefix("- ") else content.strip_prefix("* ")
-}
-
 fn role_named(heading: Str) -> Role? {
-  word = heading.trim().lower_ascii()
+  word = spelling.key(heading)
   Role.all.first_where(role => word == role.name or word == role.plural)
 }
 
@@ -170,20 +170,19 @@ fn Reader.read_names(edit self, listed: Str) -> List<Text> {
 fn cut_name(text: Str, separator: u8) -> (Str, Str?)? {
   require separator < 128
 
-  quoted = text.trim_start().strip_prefix("\"") else return text.cut(separator)
+  quoted = spelling.cut_margin(text).1.strip_prefix("\"") else return text.cut(separator)
   (name, after_quote) = quoted.cut('"')
   (stray, rest) = (try after_quote).cut(separator)
-  if stray.is_blank() { (name, rest) } else { none }
+  if spelling.looks_empty(stray) { (name, rest) } else { none }
 }
 
-// Names that differ only in case or spacing get one spelling, so later code can compare with `==`.
+// Names that have the same key get one spelling, so later code can compare with `==`.
 fn Reader.usual_spelling(edit self, written: Str) -> Text {
   name = @tidy(written)
-  @spellings.get_or_insert(unicode.name_key(name), name)
+  @spellings.get_or_insert(spelling.key(name), name)
 }
 
 fn Reader.tidy(self, written: Str) -> Text {
-  words = unicode.words(written)
-  if words.is_empty() { fail @mistake(:empty_name) }
-  words.join(" ")
+  if spelling.looks_empty(written) { fail @mistake(:empty_name) }
+  spelling.tidy(written)
 }
