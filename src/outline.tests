@@ -29,6 +29,15 @@ test "indents say which activity a line belongs to" {
   expect arrows_of(activities[3]) == ["output Pump"]
 }
 
+test "an activity whose title begins like a line of arrows doesn't vanish" {
+  expect parse("""
+    - Make
+      - Equipment: qualify the press
+        rule: Protocol
+        - Install
+    """) fails Mistake { line: 3, .. }
+}
+
 test "quotes keep a comma in a name" {
   expect names_in(`"Screws, M3" , 1/4" tube, Mix 2:1`) == ["Screws, M3", `1/4" tube`, "Mix 2:1"]
 }
