@@ -159,3 +159,41 @@ test "lists that look the same are read the same" (spaces: List<Space>, extra: L
     Kit, small = Work order; Cups
     """
 }
+
+table Kind      | start: Str {
+  activity      | "- "
+  arrows        | "input: "
+  bullet_arrows | "- input: "
+}
+
+type Indent = Int where 1 <= it <= 3
+data ListLine { indent: Indent, kind: Kind }
+
+// The bullet that a reader sees a line under, or none if that's the top activity.
+fn bullet_above(lines: [ListLine], at: Int) -> Int? {
+  above = try lines[..at].find_last_where(line => line.indent < lines[at].indent)
+  if lines[above].kind is :arrows { bullet_above(lines, above) } else { above }
+}
+
+test "each line belongs to the bullet that it's under, or is refused" (lines: List<ListLine>) {
+  var source = "- Top"
+  for at, line in lines {
+    source.add("\n{" ".repeat(line.indent)}{line.kind.start}{at}")
+  }
+
+  activities = parse(source).activities catch e {
+    is_under_arrows =
+      bullet_above(lines, e.line - 2) is some(above) and lines[above].kind is :bullet_arrows
+    expect is_under_arrows or e.problem is :uneven_indent
+    return
+  }
+
+  for at, _ in lines {
+    owners = activities.filter(
+      owner => owner.arrows.any(arrow => arrow.name == "{at}")
+        or owner.steps.any(id => activities[id].title == "{at}")
+    )
+    expect owners.map(owner => owner.title)
+      == [bullet_above(lines, at).map(above => "{above}") else "Top"]
+  }
+}
