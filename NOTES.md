@@ -16,8 +16,8 @@
 7. No file of mine is replaced or removed, apart from sheets that this program drew.
 
 ## Other rules that a user would notice
-- A role may be written in the plural or with capitals, as a bullet (`- input: Parts`), or on several lines. `*` is a bullet too.
-- A line of arrows belongs to the nearest activity above it that's indented less, even after that activity's steps.
+- A role may be written in the plural or with capitals, as a bullet (`- input: Parts`), or on several lines. `*` is a bullet too. An activity or arrows under a bullet of arrows are refused.
+- A line of arrows belongs to the activity that it's indented under, even after that activity's steps.
 - A comment takes a whole line, so `#` can be part of a name.
 - A name is shown as it was first spelled, and an arrow that's listed twice in one role is drawn once.
 - Any kind of space may go between words, but only plain ones may indent. Invisible characters, such as soft hyphens, make no difference to a name, and aren't one by themselves.

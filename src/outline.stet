@@ -41,6 +41,7 @@ pub table Problem | message: Str {
   no_activity     | "there's no activity: begin with a line such as \"- Make the device\""
   second_top      | "there's already a top activity: indent this one below it"
   no_owner        | "these arrows have to be indented below their activity"
+  under_arrows    | "this is under a bullet of arrows: indent it less, or retitle that activity"
   uneven_indent   | "this activity doesn't line up with the steps before it"
   tab_indent      | "indent with plain spaces, and not with tabs"
   unknown_line    | "begin the line with -, input:, rule:, output:, equipment: or bundle"
@@ -61,6 +62,7 @@ type Reader {
   line: Int = 1,
   activities: List<Activity> = [],
   open: List<OpenActivity> = [],       // From the top activity down to the latest one.
+  arrows_bullet: Int? = none,          // The latest line's indent, if it's a bullet of arrows.
   spellings: Map<Text, Text> = Map(),  // The first spelling of each name, by its key.
   bundles: Bundles = Bundles {},
   bundle_lines: Map<Text, Int> = Map(),
@@ -102,6 +104,7 @@ fn Reader.read_line(edit self, line: Str) {
   (heading, listed) = (if has_bullet { rest } else { content }).cut(':')
   if listed is some(names) and role_named(heading) is some(role) {
     @add_arrows(spaces.size, role, names)
+    if has_bullet { @arrows_bullet = spaces.size }
   } else if has_bullet {
     @add_activity(spaces.size, rest)
   } else if keyword == "bundle" {
@@ -116,8 +119,10 @@ fn role_named(heading: Str) -> Role? {
   Role.all.first_where(role => word == role.name or word == role.plural)
 }
 
-// Closes the activities that a line with this indent is outside of.
+// Closes the bullets that a line with this indent is outside of. Nothing can be inside a bullet of
+// arrows, which may have been meant as an activity, such as "- Equipment: qualify the press".
 fn Reader.close_to(edit self, indent: Int) {
+  if @arrows_bullet.take() is some(above) and above < indent { fail @mistake(:under_arrows) }
   while @open.last() is some(latest) and latest.indent >= indent { _ = @open.pop() }
 }
 

@@ -35,7 +35,7 @@ test "an activity whose title begins like a line of arrows doesn't vanish" {
       - Equipment: qualify the press
         rule: Protocol
         - Install
-    """) fails Mistake { line: 3, .. }
+    """) fails Mistake { line: 3, problem: :under_arrows }
 }
 
 test "quotes keep a comma in a name" {
