@@ -42,6 +42,10 @@ test "quotes keep a comma in a name" {
   expect names_in(`"Screws, M3" , 1/4" tube, Mix 2:1`) == ["Screws, M3", `1/4" tube`, "Mix 2:1"]
 }
 
+test "so do the curly quotes that an editor puts in their place" {
+  expect names_in("“Screws, M3”, Nuts") == ["Screws, M3", "Nuts"]
+}
+
 test "case and spacing don't make a new arrow" {
   expect names_in("Work  order, work ORDER, Öl, öl") == ["Work order", "Öl"]
 }
