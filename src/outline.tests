@@ -201,3 +201,22 @@ test "each line belongs to the bullet that it's under, or is refused" (lines: Li
       == [bullet_above(lines, at).map(above => "{above}") else "Top"]
   }
 }
+
+table Piece | text: Str {
+  word      | "a"
+  comma     | ", a"
+  colon     | ": a"
+  hash      | " #"
+  straight  | "\""
+  opening   | "“"
+  closing   | "”"
+}
+
+test "a name in quotes is read whole, in a list or as a bundle" (pieces: List<Piece>) {
+  (opening, closing) = each((Piece.straight, Piece.straight), (Piece.opening, Piece.closing))
+  name = "a{pieces.filter(piece => piece != closing).map(piece => piece.text).join("")}"
+  quoted = "{opening.text}{name}{closing.text}"
+  expect names_in("x, {quoted}, y") == ["x", name, "y"]
+  expect parse("- Top\nbundle {quoted}: x").bundles.members.keys() == [name]
+  expect names_in("{opening.text}{name}") fails Mistake { line: 2, problem: :bad_quotes }
+}
