@@ -35,7 +35,7 @@ The exit code is 0 if the sheets agree, 1 if they differ (they're still drawn), 
         rule: Test limits
         output: Tested pump, Pump for rework
 
-There's one top activity. Indent its arrows and steps below it with spaces, and theirs below them. Put quotes around a name that has a comma.
+There's one top activity. Indent its arrows and steps below it with spaces, and theirs below them. Put double quotes, "straight" or “curly”, around a name that has a comma.
 
 Arrows connect by name, whatever their case and however many spaces are between their words. An output goes to every other box on its sheet that takes it, in any role, so give each state of a part a name of its own. An arrow crosses the sheet's edge if nothing on the sheet is at its other end, or if the parent box has it in the same role.
 

@@ -175,8 +175,10 @@ fn Reader.read_names(edit self, listed: Str) -> List<Text> {
 fn cut_name(text: Str, separator: u8) -> (Str, Str?)? {
   require separator < 128
 
-  quoted = spelling.cut_margin(text).1.strip_prefix("\"") else return text.cut(separator)
-  (name, after_quote) = quoted.cut('"')
+  (_, written) = spelling.cut_margin(text)
+  (opening, closing) = if written.starts_with("“") { ("“", "”") } else { ("\"", "\"") }
+  quoted = written.strip_prefix(opening) else return text.cut(separator)
+  (name, after_quote) = quoted.cut_text(closing)
   (stray, rest) = (try after_quote).cut(separator)
   if spelling.looks_empty(stray) { (name, rest) } else { none }
 }
