@@ -85,6 +85,13 @@ test "a file from Windows is read" {
   expect arrows_of(parse("\u{feff}- Top\r\n  input: A\r\n").activities[top]) == ["input A"]
 }
 
+test "a comment can't hide the line after it" {
+  expect parse("- Top\n  # From the old list\r  input: A\n") fails Mistake {
+    line: 2,
+    problem: :control_char,
+  }
+}
+
 test "each mistake names its line" {
   expect parse("") fails Mistake { line: 1, problem: :no_activity }
   expect parse("- A\n- B") fails Mistake { line: 2, problem: :second_top }
