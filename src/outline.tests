@@ -227,3 +227,11 @@ test "a name in quotes is read whole, in a list or as a bundle" (pieces: List<Pi
   expect parse("- Top\nbundle {quoted}: x").bundles.members.keys() == [name]
   expect names_in("{opening.text}{name}") fails Mistake { line: 2, problem: :bad_quotes }
 }
+
+test "any other kind of line break is refused, or is read as a line feed would be" {
+  source = "# a\n- Top\n  # b input: c\n  rule: d\n  # - Step\nbundle d: e"
+  at = each(0..=source.size)
+  line_break = each("\r", "\u{b}", "\u{c}", "\u{85}", "\u{2028}", "\u{2029}")
+  process = parse("{source[..at]}{line_break}{source[at..]}") catch _ { return }
+  expect as_seen(process) == as_seen(parse("{source[..at]}\n{source[at..]}"))
+}
