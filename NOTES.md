@@ -22,7 +22,7 @@
 - A name is shown as it was first spelled, and an arrow that's listed twice in one role is drawn once.
 - Any kind of space may go between words, but only plain ones may indent. Invisible characters, such as soft hyphens, make no difference to a name, and aren't one by themselves.
 - A bundle may be declared anywhere, and holds for the whole list. One that's declared twice, or is inside itself, is refused.
-- Reading stops at the first mistake. Control characters and marks that change the direction of text are mistakes.
+- Reading stops at the first mistake. Control characters and marks that change the direction of text are mistakes, even in a comment.
 - An activity with no steps has nothing to disagree with, and no role is required of any activity.
 - A bundle crosses a sheet's edge as one arrow, unless only some of its parts cross or match. Then each part that crosses is drawn by itself.
 - Differences are counted by plain arrow, so a bundle of three that disappears is three differences.

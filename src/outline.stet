@@ -89,11 +89,12 @@ pub fn parse(source: Str) -> Outline {
 fn Reader.mistake(self, problem: Problem) -> Mistake { Mistake { line: @line, problem } }
 
 fn Reader.read_line(edit self, line: Str) {
-  (margin, content) = spelling.cut_margin(line)
-  if content.is_empty() or content.starts_with("#") { return }
   if unicode.trim(line).chars.any(c => c != '\t' and c.is_unsafe_to_print()) {
     fail @mistake(:control_char)
   }
+
+  (margin, content) = spelling.cut_margin(line)
+  if content.is_empty() or content.starts_with("#") { return }
 
   spaces = spelling.without_invisible(margin)
   if spaces.bytes.any(byte => byte != ' ') { fail @mistake(:tab_indent) }
