@@ -18,6 +18,11 @@ pub fn replace_sheets(path: Path, pages: [Page]) {
     io.Folder.save_new,
   ]
 
+  // Each file that's written holds the sheet that has its name.
+  claim before io.Folder.save_new(_, saved, contents, _, _) {
+    any page in pages { page.file_name == saved and page.svg.bytes == contents }
+  }
+
   // Nothing is removed until every file has been looked at, since looking may fail.
   claim before is_own_sheet(_, _) { io.Folder.remove never called }
 
