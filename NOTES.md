@@ -4,7 +4,10 @@
 - **May an arrow change its role between a box and its detail sheet?** IDEF0 allows that, but the spec ties each arrow to its role. So it counts as two differences: one arrow disappears, and another is added.
 - **Does "orders activities" mean that the list's order may change?** It's taken to mean so. An activity is moved after those that feed it, and its number follows the diagonal. So adding an arrow can renumber sheets.
 - **Does "one SVG per level" mean one for each depth?** It's taken to mean one for each activity that has steps, and one more that shows the top activity alone.
-- **Does an activity that takes and makes the same arrow feed itself?** It's taken not to, since that would hide an arrow that its parent lacks.
+- **Does an activity that takes and makes the same arrow feed itself?** It's taken not to, since that would hide an arrow that its parent lacks. But two steps that both take and make "Traveller" feed each other, so nothing is marked if their parent lacks it.
+- **May drawing remove a sheet that I've edited, or one from another list?** It's taken to, since old sheets could lead to the wrong activity. That includes a copy with a name like A2.2027.svg. The alternative is to stop and name the file.
+- **When are two names the same?** Case is ignored, so "5 mW" is "5 MW" and "Maße" is "Masse", and no difference is marked. "10 mm" isn't "10mm", and letters or hyphens that only look alike differ. The alternative is to report any name that's spelled in two ways.
+- **What's a bullet that could be read in two ways?** `- Output: final check` is taken as an arrow, and `- Bundle cables: red, blue` as an activity. The alternative is to allow bullets only for activities.
 
 ## Rules that must always hold
 1. Every arrow meets the side that belongs to its role: inputs on the left, rules on top, outputs on the right and equipment at the bottom.
