@@ -52,7 +52,7 @@ Each step is drawn after those that feed it. Steps that form a loop keep their o
 
 Each has a tag such as D2, and is explained below both diagrams.
 
-Drawing into a folder again removes the sheets that were drawn there before, including any edits to them, since activities may have been renumbered. Other files are kept, and so are sheets that you've renamed to something other than a number.
+Drawing into a folder again removes the sheets that were drawn there before, including any edits to them, since activities may have been renumbered. Other files and links are kept, and so are sheets that you've renamed to something other than a number. So give each list a folder of its own.
 
 ## What's proved and what's tested
 
@@ -65,7 +65,7 @@ The proofs start from the activities, arrows and bundles that were read from the
 - **Differences.** A detail sheet's findings are exactly the plain arrows that its box has and that don't cross its edge, and those that cross it and aren't on the box, role by role. Each one that disappears is given a stub. An arrow is chosen for a mark just if it has such a part, at the box for one that disappears and at the edge for either kind. A box is given a warning just if its detail sheet has findings. Placing and drawing the marks, their tags and sentences, the count on a box, the report and the exit code are only tested.
 - **Steps.** The activities form one tree, and ordering them changes nothing but the order of each one's steps. Just the activities that have steps get a detail sheet, with one box for each step. That the order follows the flow is only tested.
 - **References.** Counting boxes down from the top by an activity's number leads to that activity. Two activities never share a number, and none has two. A box has the number of its detail sheet, whose parent's number is that of the sheet with the box, and each sheet's file is named by its number. Putting those numbers in the headings, boxes and links is only tested.
-- **Files.** A file is only removed after it has been recognized as one of this program's sheets, a sheet is only written under a name that's free, and no other code changes a file. Recognizing a sheet is only tested.
+- **Files.** A file is only removed if it has been recognized as one of this program's sheets, and the recognizing is over before any is removed. A sheet is only written under its own name, and only if that's free. No other code changes a file. Recognizing a sheet is only tested, and so is that every old sheet goes and every new one is written.
 
 src/agreement.stet defines a right sheet for these proofs, and `stet prove --list-claims` prints every claim.
 
@@ -79,5 +79,5 @@ src/agreement.stet defines a right sheet for these proofs, and `stet prove --lis
   - that each label is beside its own arrow, and each ring, stub and tag is at the arrow that differs
   - that only an arrow in a loop runs backward, and that it goes over or under as it should
   - that no line runs through a box or a label, no text overlaps or leaves the page, and each line has its color in the key
-- Text is measured as Helvetica. Characters outside ASCII, apart from accented forms of its letters, are estimated, and only a few of them are tested.
-- Two runs into one folder take turns, and a run that's cut short never leaves old sheets beside new ones.
+- Text is measured as Helvetica. Characters outside ASCII are estimated, and only a few of them are tested. A long word of unusually wide ones, such as Ш, í or ①, can stick out of its box.
+- Two runs into one folder take turns, and a run that's cut short never leaves old sheets beside new ones. It may leave only some of either, so draw again.
