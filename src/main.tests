@@ -42,6 +42,73 @@ test "check lists each difference, and exits with 1" with scenarios {
   })
 }
 
+test "a milliohm resistor isn't taken for a megohm one" with scenarios {
+  source = """
+    - Build board
+      input: Resistor 10 mΩ
+      output: Board
+      - Fit bleeder
+        input: Resistor 10 MΩ
+        output: Board
+    """
+
+  with_list(source, () => {
+    expect run_command("check list") == CommandResult {
+      exit_code: 1,
+      stdout: """
+        A0 Build board
+          A1 Fit bleeder
+
+        D1 (line 1): The input "Resistor 10 mΩ" on box A0 disappears on its detail sheet.
+        D2 (line 1): The input "Resistor 10 MΩ" on detail sheet A0 isn't on its box.
+        2 sheets, 2 differences
+
+        """,
+    }
+  })
+}
+
+test "two bundles may differ in just the case of a unit" with scenarios {
+  source = """
+    bundle Lasers 5mW: Red diode
+    bundle Lasers 5MW: Pulsed head
+    - Mark housing
+      equipment: Lasers 5mW, Lasers 5MW
+      - Aim
+        equipment: LASERS 5mW
+    """
+
+  with_list(source, () => {
+    expect run_command("check list") == CommandResult {
+      exit_code: 1,
+      stdout: """
+        A0 Mark housing
+          A1 Aim
+
+        D1 (line 3): The equipment "Pulsed head" on box A0 disappears on its detail sheet.
+        2 sheets, 1 difference
+
+        """,
+    }
+  })
+}
+
+test "the micro and ohm signs match their letters, and case is ignored elsewhere" with scenarios {
+  source = """
+    - Build sensor
+      input: Filter 5 \u{b5}m, Resistor 10 k\u{2126}
+      equipment: LASER 5 mW Source
+      - Fit
+        input: filter 5 \u{3bc}m, resistor 10  k\u{3a9}
+        equipment: laser 5 mW source
+    """
+
+  with_list(source, () => {
+    expect run_command("check list")
+      == CommandResult { stdout: "A0 Build sensor\n  A1 Fit\n\n2 sheets, 0 differences\n" }
+  })
+}
+
 test "a list that can't be read exits with 2" with scenarios {
   with_list("- Make\n  input:\n", () => {
     expect run_command("check list")
