@@ -6,7 +6,7 @@
 - **Does "one SVG per level" mean one for each depth?** It's taken to mean one for each activity that has steps, and one more that shows the top activity alone.
 - **Does an activity that takes and makes the same arrow feed itself?** It's taken not to, since that would hide an arrow that its parent lacks. But two steps that both take and make "Traveller" feed each other, so nothing is marked if their parent lacks it.
 - **May drawing remove a sheet that I've edited, or one from another list?** It's taken to, since old sheets could lead to the wrong activity. That includes a copy with a name like A2.2027.svg. The alternative is to stop and name the file.
-- **When are two names the same?** Case is ignored, so "5 mW" is "5 MW" and "Maße" is "Masse", and no difference is marked. "10 mm" isn't "10mm", and letters or hyphens that only look alike differ. The alternative is to report any name that's spelled in two ways.
+- **Should case count in more of a unit?** It counts just in the first run of letters after a decimal digit, of any script, as the ticket words it. So "5 V/mA" is "5 V/MA", "10-mΩ" is "10-MΩ", and "½ mW" and "10³ mW" are "½ MW" and "10³ MW".
 - **What's a bullet that could be read in two ways?** `- Output: final check` is taken as an arrow, and `- Bundle cables: red, blue` as an activity. The alternative is to allow bullets only for activities.
 
 ## Rules that must always hold
@@ -17,12 +17,14 @@
 5. An arrow only runs backward if it's part of a loop. Then it goes over the row to a rule, and under the row to an input or equipment.
 6. I can read everything: no line runs through a box or a label, and no labels overlap.
 7. No file of mine is replaced or removed, apart from sheets that this program drew.
+8. Names that differ in the case of the letters after a digit are never taken for one.
 
 ## Other rules that a user would notice
 - A role may be written in the plural or with capitals, as a bullet (`- input: Parts`), or on several lines. `*` is a bullet too. An activity or arrows under a bullet of arrows are refused.
 - A line of arrows belongs to the activity that it's indented under, even after that activity's steps.
 - A comment takes a whole line, so `#` can be part of a name.
 - A name is shown as it was first spelled, and an arrow that's listed twice in one role is drawn once.
+- The micro sign matches a small mu, the ohm sign a capital omega, and "Maße" matches "Masse", even after a digit. "10 mm" isn't "10mm", and other letters or hyphens that only look alike differ.
 - Any kind of space may go between words, but only plain ones may indent. Invisible characters, such as soft hyphens, make no difference to a name, and aren't one by themselves.
 - A bundle may be declared anywhere, and holds for the whole list. One that's declared twice, or is inside itself, is refused.
 - Reading stops at the first mistake. Control characters and marks that change the direction of text are mistakes, even in a comment.

@@ -37,7 +37,9 @@ The exit code is 0 if the sheets agree, 1 if they differ (they're still drawn), 
 
 There's one top activity. Indent its arrows and steps below it with spaces, and theirs below them. Put double quotes, "straight" or “curly”, around a name that has a comma.
 
-Arrows connect by name, whatever their case and however many spaces are between their words. An output goes to every other box on its sheet that takes it, in any role, so give each state of a part a name of its own. An arrow crosses the sheet's edge if nothing on the sheet is at its other end, or if the parent box has it in the same role.
+Arrows connect by name, however many spaces are between their words. Case is ignored, except in a run of letters that follows a digit, directly or after spaces. So "5 mW" isn't "5 MW", but "LASER 5 mW Source" is "laser 5 mW source". The program can't tell a unit from another word, so "Line 1 Operator" isn't "Line 1 operator" either. The same goes for bundles' names.
+
+An output goes to every other box on its sheet that takes it, in any role, so give each state of a part a name of its own. An arrow crosses the sheet's edge if nothing on the sheet is at its other end, or if the parent box has it in the same role.
 
 Each step is drawn after those that feed it. Steps that form a loop keep their order in the list, and the arrows that run backward are the feedback.
 

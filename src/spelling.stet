@@ -19,7 +19,33 @@ pub fn tidy(text: Str) -> Text {
   unicode.words(text).filter(word => not looks_empty(word)).join(" ")
 }
 
-// Texts have the same key if they differ only in case, spacing or invisible characters.
-pub fn key(text: Str) -> Text { unicode.name_key(without_invisible(tidy(text))) }
+// Texts have the same key if they differ only in spacing, in invisible characters, or in case
+// outside their units. A unit is any run of letters that follows a digit, directly or after spaces.
+pub fn key(text: Str) -> Text {
+  unicode.name_key(tag_unit_capitals(without_invisible(tidy(text))))
+}
+
+type Place = after_digit | in_unit | elsewhere
+
+fn Place.next(self, c: Char) -> Place {
+  if unicode.is_digit(c) { return :after_digit }
+  if self is :elsewhere { return :elsewhere }
+  if unicode.is_letter(c) { return :in_unit }
+  is_accent = unicode.category(c).label.starts_with("M")
+  if is_accent or (c == ' ' and self is :after_digit) { self } else { :elsewhere }
+}
+
+// Puts a tag that survives case folding before each capital in a unit. It has a tab, which tidy
+// text doesn't. NFD turns the ohm sign into omega, and folding turns the micro sign into mu.
+fn tag_unit_capitals(text: Str) -> Text {
+  var tagged = "", place = Place.elsewhere
+  for c in unicode.nfd(text).chars {
+    place = place.next(c)
+    if place is :in_unit and unicode.lower_char(c) != c { tagged.add("\t{Int(c)}") }
+    tagged.push_char(c)
+  }
+
+  tagged
+}
 
 expect tidy("\u{200b} نیم\u{200c}فاصله\u{a0}\u{a0}⚠\u{fe0f} ") == "نیم\u{200c}فاصله ⚠\u{fe0f}"
