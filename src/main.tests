@@ -109,6 +109,121 @@ test "the micro and ohm signs match their letters, and case is ignored elsewhere
   })
 }
 
+const passed_on = """
+  - Make pump
+    input: Parts
+    output: Tested pump
+    - Assemble
+      input: Parts, Traveller
+      output: Pump, Traveller
+    - Test
+      input: Pump, Traveller
+      output: Tested pump, Traveller
+
+  """
+
+test "a traveller that nothing issues or files is marked at both ends" with scenarios {
+  with_list(passed_on, () => {
+    expect run_command("check list") == CommandResult {
+      exit_code: 1,
+      stdout: """
+        A0 Make pump
+          A1 Assemble
+          A2 Test
+
+        D1 (line 1): The input "Traveller" on detail sheet A0 isn't on its box.
+        D2 (line 1): The output "Traveller" on detail sheet A0 isn't on its box.
+        2 sheets, 2 differences
+
+        """,
+    }
+  })
+}
+
+test "a traveller that's issued and never filed is marked where it leaves" with scenarios {
+  with_list(passed_on + "  - Issue traveller\n    output: Traveller\n", () => {
+    expect run_command("check list") == CommandResult {
+      exit_code: 1,
+      stdout: """
+        A0 Make pump
+          A1 Issue traveller
+          A2 Assemble
+          A3 Test
+
+        D1 (line 1): The output "Traveller" on detail sheet A0 isn't on its box.
+        2 sheets, 1 difference
+
+        """,
+    }
+  })
+}
+
+test "a traveller that's issued and filed stays on its sheet" with scenarios {
+  source = """
+    - Make pump
+      input: Parts
+      output: Tested pump
+      - Issue traveller
+        output: Traveller
+      - Assemble
+        input: Parts, Traveller
+        output: Pump, Traveller
+      - Test
+        input: Pump, Traveller
+        output: Tested pump, Traveller
+      - File traveller
+        input: Traveller
+    """
+
+  with_list(source, () => {
+    expect run_command("check list") == CommandResult {
+      stdout: """
+        A0 Make pump
+          A1 Issue traveller
+          A2 Assemble
+          A3 Test
+          A4 File traveller
+
+        2 sheets, 0 differences
+
+        """,
+    }
+  })
+}
+
+test "a traveller is passed on as a rule, and in a bundle" with scenarios {
+  source = """
+    bundle Paperwork: Traveller, Lot record
+    - Make pump
+      rule: Lot record
+      output: Lot record
+      - Assemble
+        rule: Paperwork
+        output: Paperwork
+      - Test
+        rule: Traveller
+        output: Traveller
+      - File traveller
+        input: Traveller
+    """
+
+  with_list(source, () => {
+    expect run_command("check list") == CommandResult {
+      exit_code: 1,
+      stdout: """
+        A0 Make pump
+          A1 Assemble
+          A2 Test
+          A3 File traveller
+
+        D1 (line 2): The rule "Traveller" on detail sheet A0 isn't on its box.
+        2 sheets, 1 difference
+
+        """,
+    }
+  })
+}
+
 test "a list that can't be read exits with 2" with scenarios {
   with_list("- Make\n  input:\n", () => {
     expect run_command("check list")
