@@ -7,6 +7,16 @@ pub spec fn has_arrow(process: Outline, id: ActivityId, plain: Arrow) -> Bool {
     and any arrow in process.activities[id].arrows { process.bundles.covers(arrow, plain) }
 }
 
+pub spec fn makes(process: Outline, id: ActivityId, name: Text) -> Bool {
+  has_arrow(process, id, Arrow { role: :output, name })
+}
+
+pub spec fn takes(process: Outline, id: ActivityId, name: Text) -> Bool {
+  any role: Role {
+    role is not :output and has_arrow(process, id, Arrow { role, name })
+  }
+}
+
 // Whether an activity takes a plain arrow that's an output, or makes one that isn't.
 pub spec fn has_other_end(process: Outline, id: ActivityId, plain: Arrow) -> Bool {
   id < process.activities.size and any arrow in process.activities[id].arrows {
@@ -89,6 +99,13 @@ pub spec fn is_detail(sheet: Sheet, process: Outline, id: ActivityId) -> Bool {
     and shows_arrows(sheet, process)
     and shows_edge(sheet, process, id)
     and finds_differences(sheet, process, id)
+}
+
+// Whether a plain arrow has a line at the sheet's edge, and is either on the parent box or marked.
+pub spec fn is_accounted_for(sheet: Sheet, process: Outline, id: ActivityId, plain: Arrow) -> Bool {
+  (any edge in sheet.wiring.outside {
+    edge.ports.size > 0 and process.bundles.covers(edge.arrow, plain)
+  }) and (has_arrow(process, id, plain) or sheet.findings.has(:added(plain)))
 }
 
 // Whether an outside arrow has a part that was added, or is the stub of one that was lost.

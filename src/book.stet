@@ -49,6 +49,32 @@ pub proof fn top_is_a0(process: Outline, detail: Sheet) {
   claim detail.subject is some(node) and node.parent_number() is none
 }
 
+// Nothing comes from nowhere or goes nowhere unmarked, however many steps pass it on.
+pub proof fn has_both_ends(process: Outline, sheet: Sheet, id: ActivityId, name: Text) {
+  require is_detail(sheet, process, id)
+
+  spec steps = process.activities[id].steps
+  spec is_taken = any step in steps { takes(process, step, name) }
+  spec is_made = any step in steps { makes(process, step, name) }
+  spec is_issued = any step in steps {
+    makes(process, step, name) and not takes(process, step, name)
+  }
+
+  spec is_used_up = any step in steps {
+    takes(process, step, name) and not makes(process, step, name)
+  }
+
+  claim if is_taken and not is_issued {
+    any role: Role {
+      role is not :output and is_accounted_for(sheet, process, id, Arrow { role, name })
+    }
+  }
+
+  claim if is_made and not is_used_up {
+    is_accounted_for(sheet, process, id, Arrow { role: :output, name })
+  }
+}
+
 pub fn Book.new(take process: Outline) -> Book {
   proved require process.activities.size > 0 and is_tree(process.activities)
   claim order.is_rearranged(result.process.activities, old process.activities)

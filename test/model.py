@@ -52,15 +52,23 @@ class Process:
 
     def crossing(self, parent, steps, step):
         """The plain arrows of a step that come from outside its sheet, or go there."""
-        others = self.plain(arrow for other in steps if other is not step for arrow in other["arrows"])
-        return {(role, name) for role, name in self.plain(step["arrows"])
-                if (role, name) in self.plain(parent["arrows"])
-                or not any(found == name and (its_role == "output") != (role == "output")
-                           for its_role, found in others)}
+        def stays_inside(role, name):
+            this_end, other_end = (self.made, self.taken) if role == "output" else (self.taken, self.made)
+            if name in self.taken(step) & self.made(step):
+                return any(name in other_end(other) - this_end(other) for other in steps)
+            return any(name in other_end(other) for other in steps)
+
+        return {arrow for arrow in self.plain(step["arrows"])
+                if arrow in self.plain(parent["arrows"]) or not stays_inside(*arrow)}
+
+    def made(self, step):
+        return {name for role, name in self.plain(step["arrows"]) if role == "output"}
+
+    def taken(self, step):
+        return {name for role, name in self.plain(step["arrows"]) if role != "output"}
 
     def feeds(self, source, target):
-        made = {name for role, name in self.plain(source["arrows"]) if role == "output"}
-        return any(role != "output" and name in made for role, name in self.plain(target["arrows"]))
+        return bool(self.made(source) & self.taken(target))
 
     def leads_to(self, steps, source, target):
         reached = [source]
