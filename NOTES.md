@@ -4,14 +4,13 @@
 - **May an arrow change its role between a box and its detail sheet?** IDEF0 allows that, but the spec ties each arrow to its role. So it counts as two differences: one arrow disappears, and another is added.
 - **Does "orders activities" mean that the list's order may change?** It's taken to mean so. An activity is moved after those that feed it, and its number follows the diagonal. So adding an arrow can renumber sheets.
 - **Does "one SVG per level" mean one for each depth?** It's taken to mean one for each activity that has steps, and one more that shows the top activity alone.
-- **Does an activity that takes and makes the same arrow feed itself?** It's taken not to, since that would hide an arrow that its parent lacks. But two steps that both take and make "Traveller" feed each other, so nothing is marked if their parent lacks it.
 - **May drawing remove a sheet that I've edited, or one from another list?** It's taken to, since old sheets could lead to the wrong activity. That includes a copy with a name like A2.2027.svg. The alternative is to stop and name the file.
 - **Should case count in more of a unit?** It counts just in the first run of letters after a decimal digit, of any script, as the ticket words it. So "5 V/mA" is "5 V/MA", "10-mΩ" is "10-MΩ", and "½ mW" and "10³ mW" are "½ MW" and "10³ MW".
 - **What's a bullet that could be read in two ways?** `- Output: final check` is taken as an arrow, and `- Bundle cables: red, blue` as an activity. The alternative is to allow bullets only for activities.
 
 ## Rules that must always hold
 1. Every arrow meets the side that belongs to its role: inputs on the left, rules on top, outputs on the right and equipment at the bottom.
-2. The outside arrows on a detail sheet match those on its parent box once bundles are expanded, or each difference is marked. Nothing that matches is marked.
+2. The outside arrows on a detail sheet match those on its parent box once bundles are expanded, or each difference is marked, however many steps pass an arrow on. Nothing that matches is marked.
 3. A sheet reference always leads to the right activity.
 4. The sheets show every activity and arrow that I listed, and following a line never leads to a box that doesn't get that arrow.
 5. An arrow only runs backward if it's part of a loop. Then it goes over the row to a rule, and under the row to an input or equipment.
@@ -29,6 +28,7 @@
 - A bundle may be declared anywhere, and holds for the whole list. One that's declared twice, or is inside itself, is refused.
 - Reading stops at the first mistake. Control characters and marks that change the direction of text are mistakes, even in a comment.
 - An activity with no steps has nothing to disagree with, and no role is required of any activity.
+- A box never feeds itself.
 - A bundle crosses a sheet's edge as one arrow, unless only some of its parts cross or match. Then each part that crosses is drawn by itself.
 - Differences are counted by plain arrow, so a bundle of three that disappears is three differences.
 - A line is named where it starts, and again where a bundle changes its name or a difference is marked. An output that only runs straight to the edge is named there.

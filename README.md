@@ -41,6 +41,8 @@ Arrows connect by name, however many spaces are between their words. Case is ign
 
 An output goes to every other box on its sheet that takes it, in any role, so give each state of a part a name of its own. An arrow crosses the sheet's edge if nothing on the sheet is at its other end, or if the parent box has it in the same role.
 
+A step that both takes a name, in any role, and makes it, only passes it on, as with a traveller. What it takes crosses the edge unless some step on the sheet makes the name without taking it. What it makes crosses unless some step there takes the name without making it. Either also crosses if the parent box has it in the same role.
+
 Each step is drawn after those that feed it. Steps that form a loop keep their order in the list, and the arrows that run backward are the feedback.
 
 ## The sheets
@@ -63,8 +65,8 @@ The proofs start from the activities, arrows and bundles that were read from the
 **Proved**
 - **Sides.** In the layout, every line meets its box on the side of its role, squarely and from outside. The boxes go down the diagonal, and don't overlap. Drawing the layout as SVG, with its curves and arrowheads, is only tested, and so is which edge of the sheet an outside arrow ends on.
 - **Bundles.** A bundle expands to just the plain arrows that are inside it, at any depth.
-- **Connections.** Each box has the arrows that its activity lists. The layout has a line from an output to every other box's arrow that takes it, and to no other box. The lines at a detail sheet's edge are for just the arrows that cross it, by the rule under "The list". That forks and joins suggest no other connection is only tested.
-- **Differences.** A detail sheet's findings are exactly the plain arrows that its box has and that don't cross its edge, and those that cross it and aren't on the box, role by role. Each one that disappears is given a stub. An arrow is chosen for a mark just if it has such a part, at the box for one that disappears and at the edge for either kind. A box is given a warning just if its detail sheet has findings. Placing and drawing the marks, their tags and sentences, the count on a box, the report and the exit code are only tested.
+- **Connections.** Each box has the arrows that its activity lists. The layout has a line from an output to every other box's arrow that takes it, and to no other box. The lines at a detail sheet's edge are for just the arrows that cross it, by the rules under "The list". That forks and joins suggest no other connection is only tested.
+- **Differences.** A detail sheet's findings are exactly the plain arrows that its box has and that don't cross its edge, and those that cross it and aren't on the box, role by role. So a name that steps take and none issues, or that they make and none uses up, is on the box or has a finding, however many steps pass it on. Each arrow that disappears is given a stub. An arrow is chosen for a mark just if it has such a part, at the box for one that disappears and at the edge for either kind. A box is given a warning just if its detail sheet has findings. Placing and drawing the marks, their tags and sentences, the count on a box, the report and the exit code are only tested.
 - **Steps.** The activities form one tree, and ordering them changes nothing but the order of each one's steps. Just the activities that have steps get a detail sheet, with one box for each step. That the order follows the flow is only tested.
 - **References.** Counting boxes down from the top by an activity's number leads to that activity. Two activities never share a number, and none has two. A box has the number of its detail sheet, whose parent's number is that of the sheet with the box, and each sheet's file is named by its number. Putting those numbers in the headings, boxes and links is only tested.
 - **Files.** A file is only removed if it has been recognized as one of this program's sheets, and the recognizing is over before any is removed. A sheet is only written under its own name, and only if that's free. No other code changes a file. Recognizing a sheet is only tested, and so is that every old sheet goes and every new one is written.

@@ -17,6 +17,10 @@ pub spec fn takes(process: Outline, id: ActivityId, name: Text) -> Bool {
   }
 }
 
+pub spec fn passes_on(process: Outline, id: ActivityId, name: Text) -> Bool {
+  takes(process, id, name) and makes(process, id, name)
+}
+
 // Whether an activity takes a plain arrow that's an output, or makes one that isn't.
 pub spec fn has_other_end(process: Outline, id: ActivityId, plain: Arrow) -> Bool {
   id < process.activities.size and any arrow in process.activities[id].arrows {
@@ -26,14 +30,18 @@ pub spec fn has_other_end(process: Outline, id: ActivityId, plain: Arrow) -> Boo
 }
 
 // A step's arrow crosses the edge of its parent's sheet if the parent has it in the same role, or
-// if no other step is at its other end.
+// if no other step is at its other end. For a step that only passes the arrow on, others that do
+// the same don't count.
 pub spec fn crosses_edge(process: Outline, parent: ActivityId, plain: Arrow) -> Bool {
   opaque
 
   steps = process.activities.get(parent)?.steps else return false
   any at, step in steps {
     is_loose = not any other in 0..steps.size {
-      other != at and has_other_end(process, steps[other], plain)
+      other != at
+        and has_other_end(process, steps[other], plain)
+        and not (passes_on(process, step, plain.name)
+          and passes_on(process, steps[other], plain.name))
     }
 
     has_arrow(process, step, plain) and (has_arrow(process, parent, plain) or is_loose)

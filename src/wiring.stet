@@ -62,8 +62,30 @@ pub spec fn feeds(from: Port, to: Port, bundles: Bundles) -> Bool {
   }
 }
 
+// Whether a box both makes a plain arrow and takes it.
+pub spec fn passes_on(box: Size, name: Text, ports: [Port], bundles: Bundles) -> Bool {
+  (any port in ports {
+    port.box == box and port.arrow.role is :output and bundles.stands_for(port.arrow.name, name)
+  })
+    and any port in ports {
+      port.box == box
+        and port.arrow.role is not :output
+        and bundles.stands_for(port.arrow.name, name)
+    }
+}
+
+// Whether a plain arrow at a port has an end on the sheet. Boxes that only pass it on don't count
+// as each other's ends.
+pub spec fn ends_inside(port: Port, name: Text, ports: [Port], bundles: Bundles) -> Bool {
+  any other in ports {
+    is_other_end(other, port, name, bundles)
+      and not (passes_on(port.box, name, ports, bundles)
+        and passes_on(other.box, name, ports, bundles))
+  }
+}
+
 // A plain arrow at a port crosses the sheet's edge if the parent box has it in the same role, or if
-// nothing on the sheet is at its other end.
+// it has no end on the sheet.
 pub spec fn crosses_at(
   port: Port,
   plain: Arrow,
@@ -72,8 +94,7 @@ pub spec fn crosses_at(
   bundles: Bundles,
 ) -> Bool {
   bundles.covers(port.arrow, plain)
-    and (on_parent.has(plain)
-      or not any other in ports { is_other_end(other, port, plain.name, bundles) })
+    and (on_parent.has(plain) or not ends_inside(port, plain.name, ports, bundles))
 }
 
 // `on_parent` has the plain arrows of the box that this sheet details.
@@ -162,23 +183,6 @@ fn file_under<K: Key + Copy>(edit lists: Map<K, List<PortId>>, keys: [K], id: Po
   for key in keys { lists.get_or_insert(key, []).push(id) }
 }
 
-// Returns the ports at the other end of one of a port's plain arrows.
-fn Directory.partners(
-  self,
-  port: Port,
-  name: Text,
-  ports: [Port],
-  bundles: Bundles,
-) -> List<PortId> {
-  proved require @lists(ports, bundles)
-  claim every id: PortId {
-    result.has(id) == (id < ports.size and is_other_end(ports[id], port, name, bundles))
-  }
-
-  named = if port.arrow.role is :output { @takers.get(name) } else { @makers.get(name) }
-  (named else []).filter(other => ports[other].box != port.box)
-}
-
 fn Directory.links(self, ports: [Port], bundles: Bundles) -> Set<Link> {
   proved require @lists(ports, bundles)
   claim every link: Link {
@@ -219,7 +223,7 @@ fn Directory.fed_by(self, port: Port, ports: [Port], bundles: Bundles) -> List<P
           and any part in parts[..at] { is_other_end(ports[id], port, part, bundles) })
     }
 
-    fed += @partners(port, name, ports, bundles)
+    fed += (@takers.get(name) else []).filter(id => ports[id].box != port.box)
   }
 
   fed
@@ -301,7 +305,7 @@ fn Directory.crossing(
   on_parent: Set<Arrow>,
   bundles: Bundles,
 ) -> List<Arrow> {
-  proved require @lists(ports, bundles)
+  proved require @lists(ports, bundles) and ports.has(port)
   claim every plain: Arrow {
     bundles.carries(result, plain) == crosses_at(port, plain, ports, on_parent, bundles)
   }
@@ -318,9 +322,7 @@ fn Directory.crossing(
         == (parts[..at].has(plain) and crosses_at(port, plain, ports, on_parent, bundles))
     }
 
-    partners = @partners(port, part.name, ports, bundles)
-
-    if partners.is_empty() or on_parent.has(part) { crossing.push(part) }
+    if on_parent.has(part) or @is_loose(port, part.name, ports, bundles) { crossing.push(part) }
   }
 
   prove every part in parts {
@@ -333,4 +335,24 @@ fn Directory.crossing(
   matching = crossing.count(part => on_parent.has(part))
   is_whole = crossing.size == parts.size and (matching == 0 or matching == parts.size)
   if is_whole { [port.arrow] } else { crossing }
+}
+
+// Whether one of a port's plain arrows has to come from outside the sheet, or go there.
+fn Directory.is_loose(self, port: Port, name: Text, ports: [Port], bundles: Bundles) -> Bool {
+  proved require @lists(ports, bundles)
+  proved require ports.has(port) and bundles.stands_for(port.arrow.name, name)
+  claim result == not ends_inside(port, name, ports, bundles)
+
+  (makers, takers) = (@makers.get(name) else [], @takers.get(name) else [])
+  (near, far) = if port.arrow.role is :output { (makers, takers) } else { (takers, makers) }
+  if not far.any(id => ports[id].box == port.box) { return far.is_empty() }
+
+  // This box only passes the arrow on, so it's loose if all those at the far end do too.
+  near_boxes = Set.of(near.map(id => ports[id].box))
+  prove passes_on(port.box, name, ports, bundles)
+  prove every id in far {
+    near_boxes.has(ports[id].box) == passes_on(ports[id].box, name, ports, bundles)
+  }
+
+  far.all(id => near_boxes.has(ports[id].box))
 }

@@ -41,6 +41,17 @@ test "a box doesn't feed itself" {
   expect lines_on("- Top\n - A\n  input: x\n  output: x") == ["x | A.input.x", "x | A.output.x"]
 }
 
+test "what boxes only pass on crosses the edge at each of them, and they stay linked" {
+  source = "- Top\n - A\n  input: x\n  output: x\n - B\n  rule: x\n  output: x\n"
+  expect lines_on(source) == [
+    "A.output.x > B.rule.x",
+    "B.output.x > A.input.x",
+    "x | A.input.x",
+    "x | A.output.x B.output.x",
+    "x | B.rule.x",
+  ]
+}
+
 test "a bundle connects to its parts, and what's left over crosses the edge" {
   expect lines_on("bundle kit: x, y\n- Top\n - A\n  output: kit\n - B\n  input: x")
     == ["A.output.kit > B.input.x", "y | A.output.kit"]
