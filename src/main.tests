@@ -258,6 +258,34 @@ test "old sheets are removed, and other files are kept" with scenarios {
   })
 }
 
+test "a dated copy of a sheet is kept" with scenarios {
+  with_list("- Make\n  - Cut\n  - Build\n    - Glue\n", () => {
+    expect run_command("draw list -o out").exit_code == 0
+    sheet = read_file("out/A2.svg") else panic("Build has a sheet")
+    write_file("out/A2.2027.svg", sheet)
+    expect run_command("draw list -o out").exit_code == 0
+    expect read_file("out/A2.2027.svg") == sheet
+  })
+}
+
+// An earlier version of the program drew this.
+const old_overview: [u8] = embed "golden/A-0.svg"
+
+test "a sheet is replaced under its own name, and is in the way under another's" with scenarios {
+  with_list("- Make\n  input: Parts\n  - Fit\n    input: Parts\n", () => {
+    write_file("out/A0.svg", old_overview)
+    expect run_command("draw list -o out") == CommandResult {
+      exit_code: 3,
+      stderr: "sheets: the folder's A0.svg isn't a sheet from this program, so nothing was written\n",
+    }
+
+    expect read_file("out/A0.svg") == old_overview.utf8() and read_file("out/A-0.svg") is none
+
+    write_file("other/A-0.svg", old_overview)
+    expect run_command("draw list -o other").exit_code == 0
+  })
+}
+
 test "a picture that only quotes the signature isn't taken for a sheet" with scenarios {
   with_list(nested, () => {
     cover = "<svg><text>{page.signature}</text></svg>"
