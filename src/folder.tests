@@ -38,13 +38,51 @@ fn changed(svg: Str, change: Change) -> Text {
 
 test "an edited sheet is removed, and a picture that holds one is kept" (changes: List<Change>) {
   pages = pages_of("- Make")
-  var svg = copy pages[0].svg
+  var svg = copy pages_of("- Old\n - Cut\n - Build\n - Pack\n  - Seal")[2].svg
   for change in changes { svg = changed(svg, change) }
   Fs.files["out/A3.svg"] = copy svg.bytes
 
   replace_sheets("out", pages)
   is_sheet = changes.all(change => change is :add_prolog | :add_attributes | :add_shapes)
   expect Fs.files.has("out/A3.svg") == not is_sheet
+}
+
+// Edits to the parts of a sheet that have numbers in them.
+type Edit = unedited | retitle | title_as_file | drop_title | drop_boxes | drop_ids | paste_sheet
+
+fn edited(sheet: Page, how: Edit, file_name: Str) -> Text {
+  (svg, heading) = (sheet.svg, "{sheet.file_name.trim_suffix(".svg")} · ")
+  match how {
+    :unedited => svg
+    :retitle => svg.replace(heading, "Approved: ")
+    :title_as_file => svg.replace(heading, "{file_name.trim_suffix(".svg")} · ")
+    :drop_title => svg.lines().filter(line => not line.starts_with("<title>")).join("\n")
+    :drop_boxes => "{svg.cut_text("<g class=\"diagram\"").0}</svg>"
+    :drop_ids => svg.replace(` id="A`, ` id="g`)
+    :paste_sheet => svg.replace("</desc>", "</desc>{pages_of("- Other\n - Cut\n  - Saw")[2].svg}")
+  }
+}
+
+test "a sheet is replaced under the name that it was drawn with, and is kept under any other" {
+  old_pages = pages_of("- Old\n - Cut\n  - Saw\n   - Mark\n{" - Build\n".repeat(10)}  - Glue")
+  sheet = old_pages[each(0..old_pages.size)]
+  name = "{each("A-0", "A0", "A1", "A1.1", "A11", "A01", "A1.0", "A1.2027")}.svg"
+  svg = edited(sheet, each(Edit.all), name)
+  Fs.files["out/{name}"] = copy svg.bytes
+
+  new_pages = pages_of("- New\n - Cut\n  - Saw")
+  new_names = new_pages.map(page => page.file_name)
+  if name == sheet.file_name {
+    expect replace_sheets("out", new_pages) succeeds
+    expect io.list_names("out") == new_names
+    expect new_pages.all(page => io.read_text("out/{page.file_name}") == page.svg)
+  } else if new_names.has(name) {
+    expect replace_sheets("out", new_pages) fails InTheWay { .. }
+    expect io.list_names("out") == [name] and io.read_text("out/{name}") == svg
+  } else {
+    expect replace_sheets("out", new_pages) succeeds
+    expect io.read_text("out/{name}") == svg
+  }
 }
 
 test "a link to a file elsewhere doesn't stop the sheets from being replaced" {
