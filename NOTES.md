@@ -4,7 +4,6 @@
 - **May an arrow change its role between a box and its detail sheet?** IDEF0 allows that, but the spec ties each arrow to its role. So it counts as two differences: one arrow disappears, and another is added.
 - **Does "orders activities" mean that the list's order may change?** It's taken to mean so. An activity is moved after those that feed it, and its number follows the diagonal. So adding an arrow can renumber sheets.
 - **Does "one SVG per level" mean one for each depth?** It's taken to mean one for each activity that has steps, and one more that shows the top activity alone.
-- **May drawing remove a sheet that I've edited, or one from another list?** It's taken to, since old sheets could lead to the wrong activity. That includes a copy with a name like A2.2027.svg. The alternative is to stop and name the file.
 - **Should case count in more of a unit?** It counts just in the first run of letters after a decimal digit, of any script, as the ticket words it. So "5 V/mA" is "5 V/MA", "10-mΩ" is "10-MΩ", and "½ mW" and "10³ mW" are "½ MW" and "10³ MW".
 - **What's a bullet that could be read in two ways?** `- Output: final check` is taken as an arrow, and `- Bundle cables: red, blue` as an activity. The alternative is to allow bullets only for activities.
 
@@ -15,7 +14,7 @@
 4. The sheets show every activity and arrow that I listed, and following a line never leads to a box that doesn't get that arrow.
 5. An arrow only runs backward if it's part of a loop. Then it goes over the row to a rule, and under the row to an input or equipment.
 6. I can read everything: no line runs through a box or a label, and no labels overlap.
-7. No file of mine is replaced or removed, apart from sheets that this program drew.
+7. No file of mine is replaced or removed, apart from sheets that this program drew. A copy of a sheet that I've given another name is never replaced or removed.
 8. Names that differ in the case of the letters after a digit are never taken for one.
 
 ## Other rules that a user would notice
@@ -34,4 +33,6 @@
 - A line is named where it starts, and again where a bundle changes its name or a difference is marked. An output that only runs straight to the edge is named there.
 - A sheet grows to fit its boxes and its notes, and a word is never split. There's no limit on steps, but a sheet's number has to fit in a file's name, which allows about 120 levels.
 - A file counts as a sheet if it has a sheet's name, and the SVG description of the whole picture is "Drawn by Four Sided Process Sheets". A picture with a sheet inside it doesn't count, and nor does a link.
-- Nothing in the folder changes if something that isn't a sheet has a name that a sheet needs, or if a file with a sheet's name can't be read.
+- A sheet under its own name is removed even if it was edited, or came from another list.
+- The name that a sheet was drawn with is read from its boxes' ids, so retitling a sheet or a copy makes no difference. If an edit has removed the ids, or added another sheet's, the number in the SVG title decides. A file with neither is mine.
+- Nothing in the folder changes if a file of mine has a name that a sheet needs, or if a file with a sheet's name can't be read.

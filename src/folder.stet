@@ -1,9 +1,10 @@
 // Saves the sheets in a folder that may also hold older sheets, and files of the user's own.
 import html
 import io
+import ./book { overview_number }
 import ./page { Page, signature }
 
-// A file that this program didn't draw has the name that a sheet needs.
+// A file of the user's has the name that a sheet needs.
 pub data InTheWay { file_name: Text }
 
 // All the old sheets go before any new one is written. Activities may have been renumbered, so a
@@ -43,27 +44,56 @@ pub fn replace_sheets(path: Path, pages: [Page]) {
   for page in pages { folder.save_new(page.file_name, page.svg) }
 }
 
-// A link is always the user's, wherever it leads.
+// A link is always the user's, wherever it leads, and so is a sheet that they've given another
+// name.
 fn is_own_sheet(folder: io.Folder, name: Str) -> Bool {
-  is_sheet_name(name)
-    and folder.stat(name)?.kind == :file
-    and description(folder.read(name).utf8_lossy()) == signature
+  if not is_sheet_name(name) or folder.stat(name)?.kind != :file { return false }
+  svg = folder.read(name).utf8_lossy()
+  outer_text(svg, "desc") == signature and was_drawn_as(svg, name.trim_suffix(".svg"))
 }
 
-// A copy that the user has given a name of their own is theirs.
 fn is_sheet_name(file_name: Str) -> Bool {
-  number = file_name.strip_prefix("A")?.strip_suffix(".svg") else return false
-  number == "-0" or number.split('.').all(part => part.parse_digits(10) is not none)
+  number = file_name.strip_suffix(".svg") else return false
+  number == overview_number or is_activity_number(number)
 }
 
-// Returns the description of the whole picture. One that's deeper describes a part of it, such as a
-// sheet that the user has pasted in.
-fn description(svg: Str) -> Text? {
+fn is_activity_number(text: Str) -> Bool {
+  positions = text.strip_prefix("A") else return false
+  positions.split('.').all(part => part.parse_digits(10) is not none)
+}
+
+// The boxes' ids say which sheet this is, even if the user has retitled it. The title only decides
+// if they've removed the ids, or pasted in another sheet's boxes.
+fn was_drawn_as(svg: Str, number: Str) -> Bool {
+  var by_boxes = Set<Text>()
+  for token in html.tokenizer(svg) {
+    if token is :start(tag) and tag.get("id") is some(id) and is_activity_number(id) {
+      by_boxes.add(sheet_with_box(id))
+    }
+  }
+
+  is_titled = outer_text(svg, "title") is some(title) and title.starts_with("{number} · ")
+  if by_boxes.has(number) {
+    by_boxes.size == 1 or is_titled
+  } else {
+    by_boxes.is_empty() and is_titled
+  }
+}
+
+fn sheet_with_box(box_number: Str) -> Text {
+  if box_number == "A0" { return overview_number }
+  (parent, position) = box_number.cut_last('.')
+  if position is none { "A0" } else { parent }
+}
+
+// Returns the description or the title of the whole picture. One that's deeper belongs to a part of
+// it, such as a sheet that the user has pasted in.
+fn outer_text(svg: Str, element: Str) -> Text? {
   var depth = 0, found: Text? = none
   for token in html.tokenizer(svg) {
     match token {
       :start(tag) if not tag.is_self_closing => {
-        if depth == 1 and tag.name == "desc" { found = "" }
+        if depth == 1 and tag.name == element { found = "" }
         depth += 1
       }
       :text(words) => if edit found is some(so_far) { so_far.add(words) }

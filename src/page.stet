@@ -13,7 +13,8 @@ const smallest_width = 900
 const header_height = 104
 const frame_padding = 20
 
-// Tells a later run that it may replace this file.
+// Tells a later run that this file is a sheet. That run reads which one from its boxes' ids and its
+// title.
 pub const signature = "Drawn by Four Sided Process Sheets"
 
 pub data Page { file_name: Text, svg: Text }
