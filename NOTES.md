@@ -1,11 +1,7 @@
 # Notes
 
 ## Open questions about the spec
-- **May an arrow change its role between a box and its detail sheet?** IDEF0 allows that, but the spec ties each arrow to its role. So it counts as two differences: one arrow disappears, and another is added.
-- **Does "orders activities" mean that the list's order may change?** It's taken to mean so. An activity is moved after those that feed it, and its number follows the diagonal. So adding an arrow can renumber sheets.
-- **Does "one SVG per level" mean one for each depth?** It's taken to mean one for each activity that has steps, and one more that shows the top activity alone.
 - **Should case count in more of a unit?** It counts just in the first run of letters after a decimal digit, of any script, as the ticket words it. So "5 V/mA" is "5 V/MA", "10-mΩ" is "10-MΩ", and "½ mW" and "10³ mW" are "½ MW" and "10³ MW".
-- **What's a bullet that could be read in two ways?** `- Output: final check` is taken as an arrow, and `- Bundle cables: red, blue` as an activity. The alternative is to allow bullets only for activities.
 
 ## Rules that must always hold
 1. Every arrow meets the side that belongs to its role: inputs on the left, rules on top, outputs on the right and equipment at the bottom.
@@ -19,6 +15,8 @@
 
 ## Other rules that a user would notice
 - A role may be written in the plural or with capitals, as a bullet (`- input: Parts`), or on several lines. `*` is a bullet too. An activity or arrows under a bullet of arrows are refused.
+- `- Output: final check` is an arrow, and `- Bundle cables: red, blue` is an activity.
+- Straight quotes end at the next straight quote, even an inch mark. Curly ones can hold it.
 - A line of arrows belongs to the activity that it's indented under, even after that activity's steps.
 - A comment takes a whole line, so `#` can be part of a name.
 - A name is shown as it was first spelled, and an arrow that's listed twice in one role is drawn once.
@@ -26,13 +24,18 @@
 - Any kind of space may go between words, but only plain ones may indent. Invisible characters, such as soft hyphens, make no difference to a name, and aren't one by themselves.
 - A bundle may be declared anywhere, and holds for the whole list. One that's declared twice, or is inside itself, is refused.
 - Reading stops at the first mistake. Control characters and marks that change the direction of text are mistakes, even in a comment.
+- Steps are ordered by flow, and their numbers follow the diagonal. So adding an arrow can renumber sheets.
+- There's a sheet for each activity that has steps, and an overview that shows the top activity alone.
 - An activity with no steps has nothing to disagree with, and no role is required of any activity.
 - A box never feeds itself.
 - A bundle crosses a sheet's edge as one arrow, unless only some of its parts cross or match. Then each part that crosses is drawn by itself.
+- A change of role between a box and its detail sheet is two differences: one arrow disappears, and another is added.
 - Differences are counted by plain arrow, so a bundle of three that disappears is three differences.
 - A line is named where it starts, and again where a bundle changes its name or a difference is marked. An output that only runs straight to the edge is named there.
 - A sheet grows to fit its boxes and its notes, and a word is never split. There's no limit on steps, but a sheet's number has to fit in a file's name, which allows about 120 levels.
+- The widths of characters outside ASCII are estimates.
 - A file counts as a sheet if it has a sheet's name, and the SVG description of the whole picture is "Drawn by Four Sided Process Sheets". A picture with a sheet inside it doesn't count, and nor does a link.
 - A sheet under its own name is removed even if it was edited, or came from another list.
 - The name that a sheet was drawn with is read from its boxes' ids, so retitling a sheet or a copy makes no difference. If an edit has removed the ids, or added another sheet's, the number in the SVG title decides. A file with neither is mine.
 - Nothing in the folder changes if a file of mine has a name that a sheet needs, or if a file with a sheet's name can't be read.
+- A write that fails may leave only some of the sheets.
