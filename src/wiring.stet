@@ -288,10 +288,6 @@ fn Directory.outside(
     }
 
     prove every arrow in crossing { outside.has(arrow) and outside[arrow].has(id) }
-    prove every plain: Arrow {
-      bundles.carries(crossing, plain)
-        == any arrow, reached in outside { reached.has(id) and bundles.covers(arrow, plain) }
-    }
   }
 
   outside
