@@ -56,7 +56,7 @@ Each step is drawn after those that feed it. Steps that form a loop keep their o
 
 Each has a tag such as D2, and is explained below both diagrams.
 
-Drawing into a folder again removes the sheets that were drawn there before, including any edits to them, since activities may have been renumbered. Other files and links are kept, and so is a sheet under any name but the one that it was drawn with, such as a copy of `A2.svg` named `A2.2027.svg`. If a new sheet needs the name of a file that's kept, nothing changes, and draw names the file and exits with 3. Another list's sheets are removed too, so give each list a folder of its own.
+Drawing into a folder again removes the sheets that were drawn there before, including any edits to them, since activities may have been renumbered. Other files and links are kept, and so is a sheet under any name but the one that it was drawn with, such as a copy of `A2.svg` named `A2.2027.svg`. A copy's links still lead to the folder's current sheets, which may have been renumbered. If a new sheet needs the name of a file that's kept, nothing changes, and draw names the file and exits with 3. Another list's sheets are removed too, so give each list a folder of its own.
 
 ## What's proved and what's tested
 
@@ -66,7 +66,7 @@ The proofs start from the activities, arrows and bundles that were read from the
 - **Sides.** In the layout, every line meets its box on the side of its role, squarely and from outside. The boxes go down the diagonal, and don't overlap. Drawing the layout as SVG, with its curves and arrowheads, is only tested, and so is which edge of the sheet an outside arrow ends on.
 - **Bundles.** A bundle expands to just the plain arrows that are inside it, at any depth.
 - **Connections.** Each box has the arrows that its activity lists. The layout has a line from an output to every other box's arrow that takes it, and to no other box. The lines at a detail sheet's edge are for just the arrows that cross it, by the rules under "The list". That forks and joins suggest no other connection is only tested.
-- **Differences.** A detail sheet's findings are exactly the plain arrows that its box has and that don't cross its edge, and those that cross it and aren't on the box, role by role. So a name that steps take and none issues, or that they make and none uses up, is on the box or has a finding, however many steps pass it on. Each arrow that disappears is given a stub. An arrow is chosen for a mark just if it has such a part, at the box for one that disappears and at the edge for either kind. A box is given a warning just if its detail sheet has findings. Placing and drawing the marks, their tags and sentences, the count on a box, the report and the exit code are only tested.
+- **Differences.** A detail sheet's findings are exactly the plain arrows that its box has and that don't cross its edge, and those that cross it and aren't on the box, role by role. If steps take a name that none of them makes without taking it, it enters at the edge, and is on the box or has a finding. The same goes for one that leaves, however many steps pass it on. Each arrow that disappears is given a stub. An arrow is chosen for a mark just if it has such a part, at the box for one that disappears and at the edge for either kind. A box is given a warning just if its detail sheet has findings. Placing and drawing the marks, their tags and sentences, the count on a box, the report and the exit code are only tested.
 - **Steps.** The activities form one tree, and ordering them changes nothing but the order of each one's steps. Just the activities that have steps get a detail sheet, with one box for each step. That the order follows the flow is only tested.
 - **References.** Counting boxes down from the top by an activity's number leads to that activity. Two activities never share a number, and none has two. A box has the number of its detail sheet, whose parent's number is that of the sheet with the box, and each sheet's file is named by its number. Putting those numbers in the headings, boxes and links is only tested.
 - **Files.** A file is only removed if it has been recognized as one of this program's sheets, and the recognizing is over before any is removed. A sheet is only written under its own name, and only if that's free. No other code changes a file. Recognizing a sheet, and telling it from a renamed copy, is only tested, and so is that every old sheet goes and every new one is written.
