@@ -1,7 +1,7 @@
 # Notes
 
 ## Open questions about the spec
-- **Should case count in more of a unit?** It counts just in the first run of letters after a decimal digit, of any script, as the ticket words it. So "5 V/mA" is "5 V/MA", "10-mΩ" is "10-MΩ", and "½ mW" and "10³ mW" are "½ MW" and "10³ MW".
+- **Should `- retired: A3`, with a bullet, be refused?** The ticket's line has no bullet, so this one is an activity with that title, and retires nothing. Arrows may have a bullet, so it's an easy slip, though it shows as a box.
 
 ## Rules that must always hold
 1. Every arrow meets the side that belongs to its role: inputs on the left, rules on top, outputs on the right and equipment at the bottom.
@@ -12,6 +12,9 @@
 6. I can read everything: no line runs through a box or a label, and no labels overlap.
 7. No file of mine is replaced or removed, apart from sheets that this program drew. A copy of a sheet that I've given another name is never replaced or removed.
 8. Names that differ in the case of the letters after a digit are never taken for one.
+9. An activity keeps its fixed number whatever else I edit, and no other is given that number or a retired one.
+10. The list that `number` prints draws the same sheets, byte for byte, as the list that it read.
+11. `changes` names just the sheets that differ, so any other needs no new approval.
 
 ## Other rules that a user would notice
 - A role may be written in the plural or with capitals, as a bullet (`- input: Parts`), or on several lines. `*` is a bullet too. An activity or arrows under a bullet of arrows are refused.
@@ -20,11 +23,17 @@
 - A line of arrows belongs to the activity that it's indented under, even after that activity's steps.
 - A comment takes a whole line, so `#` can be part of a name.
 - A name is shown as it was first spelled, and an arrow that's listed twice in one role is drawn once.
+- Case counts just in the first run of letters after a decimal digit, of any script, since "1 mg/mL" should match "1 mg/ml". So "5 V/mA" is "5 V/MA", "10-mΩ" is "10-MΩ", and "½ mW" and "10³ mW" are "½ MW" and "10³ MW".
 - The micro sign matches a small mu, the ohm sign a capital omega, and "Maße" matches "Masse", even after a digit. "10 mm" isn't "10mm", and other letters or hyphens that only look alike differ.
 - Any kind of space may go between words, but only plain ones may indent. Invisible characters, such as soft hyphens, make no difference to a name, and aren't one by themselves.
 - A bundle may be declared anywhere, and holds for the whole list. One that's declared twice, or is inside itself, is refused.
 - Reading stops at the first mistake. Control characters and marks that change the direction of text are mistakes, even in a comment.
-- Steps are ordered by flow, and their numbers follow the diagonal. So adding an arrow can renumber sheets.
+- Steps are ordered by flow, whatever their numbers. Those without a fixed number are counted down the diagonal, so adding an arrow can renumber them.
+- A number's digits are 0 to 9. `[A]`, `[a1]` and `[A 1]` stay in the title, while `[A1.]` and `[A.]` are wrong numbers. Invisible characters make no difference to a number.
+- Only the first brackets can be a number, and they need no space after them. A number with no title is refused. `- [A1] Output: final check` is an activity.
+- `retired:` may be written with capitals, or on several lines. Its numbers have no brackets or quotes.
+- If counting on passes nine digits, the mistake is on the first step, in order of flow, that has no number left. It's only found once the rest of the list has been read.
+- `changes` counts a change of role as a loss and a gain. A title that differs just in case, or in an invisible character of a word, is retitled.
 - There's a sheet for each activity that has steps, and an overview that shows the top activity alone.
 - An activity with no steps has nothing to disagree with, and no role is required of any activity.
 - A box never feeds itself.
@@ -32,7 +41,7 @@
 - A change of role between a box and its detail sheet is two differences: one arrow disappears, and another is added.
 - Differences are counted by plain arrow, so a bundle of three that disappears is three differences.
 - A line is named where it starts, and again where a bundle changes its name or a difference is marked. An output that only runs straight to the edge is named there.
-- A sheet grows to fit its boxes and its notes, and a word is never split. There's no limit on steps, but a sheet's number has to fit in a file's name, which allows about 120 levels.
+- A sheet grows to fit its boxes and its notes, and a word is never split. There's no limit on steps, but a sheet's number has to fit in a file's name, which allows about 120 levels, or fewer with long positions.
 - The widths of characters outside ASCII are estimates.
 - A file counts as a sheet if it has a sheet's name, and the SVG description of the whole picture is "Drawn by Four Sided Process Sheets". A picture with a sheet inside it doesn't count, and nor does a link.
 - A sheet under its own name is removed even if it was edited, or came from another list.
