@@ -73,8 +73,10 @@ pub spec fn shows_steps(sheet: Sheet, process: Outline, id: ActivityId) -> Bool 
     and id < process.activities.size
     and numbering.is_right(process.activities, node)
     and sheet.boxes.map(box => box.id) == process.activities[id].steps
-    and every position, box in sheet.boxes {
-      box.path == node.path + [position] and numbering.is_right(process.activities, box)
+    and every at, box in sheet.boxes {
+      box.path
+          == node.path + [numbering.position_at(process.activities, process.activities[id], at)]
+        and numbering.is_right(process.activities, box)
     }
 }
 

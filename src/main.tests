@@ -343,3 +343,12 @@ test "a run that's cut short never leaves old sheets beside new ones" with scena
     expect run_command("draw list -o out").exit_code == 0
   })
 }
+
+test "a fixed number under a parent that has none is refused" with scenarios {
+  with_list("- Make pump\n  - [A1] Assemble\n  - Test\n    - [A2.1] Calibrate\n", () => {
+    expect run_command("check list") == CommandResult {
+      exit_code: 2,
+      stderr: "sheets: line 4: give this number's parent a fixed number too\n",
+    }
+  })
+}

@@ -1,17 +1,17 @@
 // Gives each activity the number that sheets refer to it by: A0 for the top one, A2 for its second
-// step, and A2.1 for the first step of that.
+// step, and A2.1 for the first step of that, unless the list fixes other numbers.
 part proofs/numbering
 
-import ./outline { Activity, ActivityId, is_tree, top }
+import ./outline { Activity, ActivityId, Position, is_tree, top }
 
-// `path` has the position of each step on the way down from the top activity, counting from 0.
-pub data Node { id: ActivityId, path: List<Size> }
+// `path` has the position of each step on the way down from the top activity.
+pub data Node { id: ActivityId, path: List<Position> }
 
-// How a path is written: "A", and then each position, counting from 1, with dots between them.
-pub spec fn written(path: [Size]) -> [u8] {
+// How a path is written: "A", and then each position, with dots between them.
+pub spec fn written(path: [Position]) -> [u8] {
   position = path.last() else return "A0"
   before = if path.size == 1 { "A".bytes } else { written(path[..path.size - 1]) + ['.'] }
-  before + signed_decimal(position + 1)
+  before + signed_decimal(position)
 }
 
 pub fn Node.number(self) -> Text {
@@ -28,7 +28,7 @@ pub fn Node.parent_number(self) -> Text? {
 }
 
 // The dots keep the eleventh step of A0 apart from the first step of A1.
-fn number_at(path: [Size]) -> Text {
+fn number_at(path: [Position]) -> Text {
   claim result == written(path)
 
   if path.is_empty() { return "A0" }
@@ -37,17 +37,49 @@ fn number_at(path: [Size]) -> Text {
     invariant number == if at == 0 { "A".bytes } else { written(path[..at]) }
 
     if at > 0 { number.add(".") }
-    number.add("{position + 1}")
+    number.add("{position}")
   }
 
   number
 }
 
-// The activity that a reader finds by counting boxes down from the top, sheet by sheet.
-pub spec fn found_at(activities: [Activity], path: [Size]) -> ActivityId? {
+pub spec fn fixed_of(activities: [Activity], id: ActivityId) -> Position? {
+  (try activities.get(id)).fixed
+}
+
+// A step has its fixed position. Those without one count on from the highest that's given.
+pub spec fn position_at(activities: [Activity], parent: Activity, at: Int) -> Int {
+  step = parent.steps.get(at) else return 0
+  highest = parent.steps.filter_map(id => fixed_of(activities, id)).max() else 0
+  counted = parent.steps[..at].count(id => fixed_of(activities, id) is none)
+  fixed_of(activities, step) else (highest + counted + 1)
+}
+
+// Returns the position of each of an activity's steps, in their order.
+fn positions_under(activities: [Activity], parent: Activity) -> List<Position> {
+  claim result.size == parent.steps.size
+  claim every at, position in result { position == position_at(activities, parent, at) }
+
+  var latest: Int = parent.steps.filter_map(id => activities[id].fixed).max() else 0
+  var positions = List<Position>()
+  for id in parent.steps {
+    if activities[id].fixed is some(position) {
+      positions.push(position)
+    } else {
+      latest += 1
+      positions.push(latest)
+    }
+  }
+
+  positions
+}
+
+// The activity that a reader finds by looking for each position in turn, sheet by sheet.
+pub spec fn found_at(activities: [Activity], path: [Position]) -> ActivityId? {
   position = path.last() else return top
-  parent = try found_at(activities, path[..path.size - 1])
-  (try activities.get(parent)).steps.get(position)
+  parent = try activities.get(try found_at(activities, path[..path.size - 1]))
+  boxes = range_list(0, parent.steps.size)
+  parent.steps.get(try boxes.find_where(at => position_at(activities, parent, at) == position))
 }
 
 pub spec fn is_right(activities: [Activity], node: Node) -> Bool {
@@ -68,14 +100,18 @@ pub fn top_node() -> Node { Node { id: top, path: [] } }
 
 pub fn steps_of(activities: [Activity], parent: Node) -> List<Node> {
   claim result.map(step => step.id) == activities[parent.id].steps
-  claim every position, step in result { step.path == parent.path + [position] }
+  claim every at, step in result {
+    step.path == parent.path + [position_at(activities, activities[parent.id], at)]
+  }
+
   claim if is_right(activities, parent) {
     every step in result { is_right(activities, step) }
   }
 
   var steps = List<Node>()
-  for position, id in activities[parent.id].steps {
-    steps.push(Node { id, path: parent.path + [position] })
+  positions = positions_under(activities, activities[parent.id])
+  for at, id in activities[parent.id].steps {
+    steps.push(Node { id, path: parent.path + [positions[at]] })
   }
 
   steps

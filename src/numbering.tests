@@ -5,7 +5,16 @@ test "numbers stay distinct past the ninth step" {
   expect Set.of(numbers).size == 23
 }
 
-test "different paths have different numbers" (first: List<Size>, second: List<Size>) {
+test "different paths have different numbers" (first: List<Position>, second: List<Position>) {
   expect (Node { id: top, path: first }.number() == Node { id: top, path: second }.number())
     == (first == second)
+}
+
+fn numbers_in(source: Str) -> List<Text> {
+  all_nodes(outline.parse(source).activities).map(node => node.number())
+}
+
+test "steps without a number count on from the highest fixed one" {
+  expect numbers_in("- Top\n - a\n  - b\n - [A7] c\n  - d\n  - [A7.4] e\n - [A2] f\n - g")
+    == ["A0", "A8", "A8.1", "A7", "A7.5", "A7.4", "A2", "A9"]
 }

@@ -9,9 +9,15 @@ pub type ActivityId = Size
 
 pub const top: ActivityId = 0
 
+// One of the parts of a number, such as the 3 or the 2 of A3.2.
+pub type Position = Int where it >= 1
+
+pub const max_position = 999_999_999
+
 pub data Activity {
   title: Text,
   line: Int,
+  fixed: Position? = none,  // The last position of a step's number, if the list gives it.
   arrows: Set<Arrow> = Set(),
   steps: List<ActivityId> = [],
 }
@@ -51,12 +57,22 @@ pub table Problem | message: Str {
   bad_bundle      | "write a bundle as \"bundle Name: First arrow, Second arrow\""
   bundle_twice    | "this bundle is already declared"
   circular_bundle | "this bundle is inside itself"
+  top_number      | "the top activity's number has to be A0"
+  loose_parent    | "give this number's parent a fixed number too"
+  wrong_parent    | "a number has to continue its parent's by one position, as A3 does A0 and A3.2 does A3"
+  bad_position    | "a position has one to nine digits, and doesn't begin with 0"
+  number_twice    | "this number is already given"
 }
 
 pub data Mistake { line: Int, problem: Problem }
 
 // An activity that later lines can still add to.
-data OpenActivity { id: ActivityId, indent: Int, step_indent: Int? = none }
+data OpenActivity {
+  id: ActivityId,
+  indent: Int,
+  prefix: Text?,  // How its steps' numbers begin, such as "A3.", if it's the top or is fixed.
+  step_indent: Int? = none,
+}
 
 type Reader {
   line: Int = 1,
@@ -66,6 +82,7 @@ type Reader {
   spellings: Map<Text, Text> = Map(),  // The first spelling of each name, by its key.
   bundles: Bundles = Bundles {},
   bundle_lines: Map<Text, Int> = Map(),
+  given: Set<(ActivityId, Position)> = Set(),  // Each number so far, with its parent.
 }
   claim is_tree(@activities)
 
@@ -128,9 +145,16 @@ fn Reader.close_to(edit self, indent: Int) {
 }
 
 fn Reader.add_activity(edit self, indent: Int, written: Str) {
-  title = @tidy(written)
+  (number, rest) = cut_number(written)
+  title = @tidy(rest)
   id = @activities.size
   @close_to(indent)
+  fixed = if number is some(given) and @open.last() is some(parent) {
+    @reserve(parent, given)
+  } else {
+    none
+  }
+
   if edit @open.last() is some(parent) {
     if (parent.step_indent else indent) != indent {
       fail Mistake { line: @line, problem: :uneven_indent }
@@ -140,10 +164,39 @@ fn Reader.add_activity(edit self, indent: Int, written: Str) {
     @activities[parent.id].steps.push(id)
   } else if id != top {
     fail @mistake(:second_top)
+  } else if number is some(given) and given != "A0" {
+    fail @mistake(:top_number)
   }
 
-  @activities.push(Activity { title, line: @line })
-  @open.push(OpenActivity { id, indent })
+  prefix: Text? = if id == top { "A" } else { number.map(given => "{given}.") }
+  @activities.push(Activity { title, line: @line, fixed })
+  @open.push(OpenActivity { id, indent, prefix })
+}
+
+// Returns the number in brackets that an activity begins with, if it has one, and then its title.
+fn cut_number(written: Str) -> (Text?, Str) {
+  opened = spelling.cut_margin(written).1.strip_prefix("[") else return (none, written)
+  (inside, some(title)) = opened.cut(']') else return (none, written)
+  number = spelling.without_invisible(inside)
+  if looks_like_number(number) { (number, title) } else { (none, written) }
+}
+
+fn looks_like_number(text: Str) -> Bool {
+  positions = text.strip_prefix("A") else return false
+  not positions.is_empty() and positions.bytes.all(byte => byte.is_digit() or byte == '.')
+}
+
+// Returns a number's last position, which no later line can then give under that parent.
+fn Reader.reserve(edit self, parent: OpenActivity, number: Str) -> Position {
+  prefix = parent.prefix else fail @mistake(:loose_parent)
+  digits = number.strip_prefix(prefix) else fail @mistake(:wrong_parent)
+  if digits.has('.') { fail @mistake(:wrong_parent) }
+
+  position = digits.parse_digits(10) else fail @mistake(:bad_position)
+  if digits.starts_with("0") or position > max_position { fail @mistake(:bad_position) }
+  if @given.has((parent.id, position)) { fail @mistake(:number_twice) }
+  @given.add((parent.id, position))
+  position
 }
 
 fn Reader.add_arrows(edit self, indent: Int, role: Role, listed: Str) {

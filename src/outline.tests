@@ -286,3 +286,65 @@ test "after a digit, no capital of any alphabet is taken for its small letter" {
     }
   }
 }
+
+fn step_of(written: Str) -> (Position?, Text) {
+  step = parse("- Top\n  - {written}").activities[1]
+  (step.fixed, step.title)
+}
+
+test "a number in brackets isn't part of the title" {
+  expect step_of(each("[A3] Swage", "  [A3]Swage", "\u{200b}[A\u{ad}3]\u{a0}Swage")) == (3, "Swage")
+  expect step_of("[A999999999] [A2] Swage") == (999_999_999, "[A2] Swage")
+  expect step_of("[A1] Output: final check") == (1, "Output: final check")
+  expect step_of("[A1] ") fails Mistake { line: 2, problem: :empty_name }
+  expect parse("- [A0] Top").activities[top].title == "Top"
+}
+
+test "other brackets stay in the title" {
+  start = each(
+    "[Draft]",
+    "[]",
+    "[A]",
+    "[a1]",
+    "[A 1]",
+    "[ A1]",
+    "[A1b]",
+    "[A-0]",
+    "[A３]",
+    "[A1",
+    "x [A1]",
+  )
+  expect step_of("{start} Swage") == (none, "{start} Swage")
+}
+
+test "a wrong number names its line" {
+  expect parse("- [{each("A1", "A00", "A0.", "A0.1")}] Top") fails Mistake {
+    line: 1,
+    problem: :top_number,
+  }
+
+  expect step_of("[{each("A0.1", "A1.1", "A1.", "A.1", "A.")}] x") fails Mistake {
+    line: 2,
+    problem: :wrong_parent,
+  }
+
+  expect step_of("[{each("A0", "A01", "A1000000000", "A{"9".repeat(30)}")}] x") fails Mistake {
+    line: 2,
+    problem: :bad_position,
+  }
+}
+
+test "a number continues its parent's, which is fixed" {
+  above = "- Top\n - [A3] Build\n"
+  expect parse("{above}  - [A3.2] x\n   - [A3.2.2] y\n - [A2] z") succeeds
+  expect parse(
+    "{above}  - [{each("A3", "A4", "A32", "A33.1", "A2.1", "A03.1", "A3.1.1", "A3..1")}] x"
+  ) fails Mistake { line: 3, problem: :wrong_parent }
+  expect parse("{above}  - [{each("A3.", "A3.0", "A3.01")}] x") fails Mistake {
+    line: 3,
+    problem: :bad_position,
+  }
+
+  expect parse("{above}  - x\n   - [A3.1.1] y") fails Mistake { line: 4, problem: :loose_parent }
+  expect parse("{above} - x\n - [A3] y") fails Mistake { line: 4, problem: :number_twice }
+}

@@ -28,3 +28,12 @@ test "names can't add markup" {
   svg = pages_of("- <script>\n input: R&D</text>")[0].svg
   expect not svg.contains("<script>") and svg.contains("R&amp;D&lt;/text&gt;")
 }
+
+test "boxes, headings, links and files have the fixed numbers" {
+  pages = pages_of("- Make\n - Cut\n - [A7] Build\n  - [A7.30] Glue")
+  expect pages.map(page => page.file_name) == ["A-0.svg", "A0.svg", "A7.svg"]
+  expect pages[1].svg.contains(`<a href="A7.svg"><g class="box" id="A7">`)
+  expect pages[1].svg.contains(`id="A8"`) and pages[2].svg.contains(`id="A7.30"`)
+  expect pages[2].svg.contains(`<a href="A0.svg#A7">`)
+  expect pages[2].svg.contains("<title>A7 · Build</title>")
+}

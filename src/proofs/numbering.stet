@@ -17,7 +17,7 @@ proof fn is_reached(activities: [Activity], nodes: [Node], id: Int) {
   prove every parent in 0..id { has_id(nodes, parent) } by { is_reached(activities, nodes, parent) }
 }
 
-proof fn has_one_path(activities: [Activity], a: [Size], b: [Size]) {
+proof fn has_one_path(activities: [Activity], a: [Position], b: [Position]) {
   require is_tree(activities)
   decreases a.size
   claim if found_at(activities, a) is some(id) and found_at(activities, b) == id { a == b }
@@ -25,6 +25,6 @@ proof fn has_one_path(activities: [Activity], a: [Size], b: [Size]) {
   if a.size > 0 and b.size > 0 { has_one_path(activities, a[..a.size - 1], b[..b.size - 1]) }
 }
 
-proof fn is_written_one_way(a: [Size], b: [Size]) {
+proof fn is_written_one_way(a: [Position], b: [Position]) {
   claim if written(a) == written(b) { a == b }
 }
