@@ -352,3 +352,62 @@ test "a fixed number under a parent that has none is refused" with scenarios {
     }
   })
 }
+
+test "check keeps fixed numbers, and counts the rest on in order of flow" with scenarios {
+  source = """
+    - Make catheter
+      input: Resin
+      output: Catheter
+      retired: A4
+      - Leak test
+        input: Assembly
+        output: Catheter
+      - [A1] Extrude
+        input: Dry resin
+        output: Tube
+      - [A3] Assemble
+        input: Tube
+        output: Assembly
+        - [A3.2] Bond hub
+          input: Marked tube
+          output: Assembly
+        - Swage bands
+          input: Tube
+          output: Marked tube
+          equipment: Swager
+      - Dry resin
+        input: Resin
+        output: Dry resin
+        - Load dryer
+          input: Resin
+          output: Dry resin
+    """
+
+  with_list(source, () => {
+    expect run_command("check list") == CommandResult {
+      exit_code: 1,
+      stdout: """
+        A0 Make catheter
+          A5 Dry resin
+            A5.1 Load dryer
+          A1 Extrude
+          A3 Assemble
+            A3.3 Swage bands
+            A3.2 Bond hub
+          A6 Leak test
+
+        D1 (line 11): The equipment "Swager" on detail sheet A3 isn't on its box.
+        4 sheets, 1 difference
+
+        """,
+    }
+  })
+}
+
+test "nothing is drawn if a number is both fixed and retired" with scenarios {
+  with_list("- [A0] Make pump\n  - [A1] Assemble\n  - [A2] Test\n  retired: A3, A2\n", () => {
+    expect run_command("draw list -o out")
+      == CommandResult { exit_code: 2, stderr: "sheets: line 4: this number is already given\n" }
+    expect read_file("out/A-0.svg") is none
+  })
+}

@@ -47,10 +47,10 @@ pub spec fn fixed_of(activities: [Activity], id: ActivityId) -> Position? {
   (try activities.get(id)).fixed
 }
 
-// A step has its fixed position. Those without one count on from the highest that's given.
+// A step has its fixed position. Those without one count on from the highest fixed or retired one.
 pub spec fn position_at(activities: [Activity], parent: Activity, at: Int) -> Int {
   step = parent.steps.get(at) else return 0
-  highest = parent.steps.filter_map(id => fixed_of(activities, id)).max() else 0
+  highest = (parent.retired + parent.steps.filter_map(id => fixed_of(activities, id))).max() else 0
   counted = parent.steps[..at].count(id => fixed_of(activities, id) is none)
   fixed_of(activities, step) else (highest + counted + 1)
 }
@@ -60,7 +60,8 @@ fn positions_under(activities: [Activity], parent: Activity) -> List<Position> {
   claim result.size == parent.steps.size
   claim every at, position in result { position == position_at(activities, parent, at) }
 
-  var latest: Int = parent.steps.filter_map(id => activities[id].fixed).max() else 0
+  var latest: Int =
+    (parent.retired + parent.steps.filter_map(id => activities[id].fixed)).max() else 0
   var positions = List<Position>()
   for id in parent.steps {
     if activities[id].fixed is some(position) {

@@ -18,3 +18,8 @@ test "steps without a number count on from the highest fixed one" {
   expect numbers_in("- Top\n - a\n  - b\n - [A7] c\n  - d\n  - [A7.4] e\n - [A2] f\n - g")
     == ["A0", "A8", "A8.1", "A7", "A7.5", "A7.4", "A2", "A9"]
 }
+
+test "a retired number is never given, even if its line comes after the steps" {
+  expect numbers_in("- Top\n - a\n - [A2] b\n  retired: A2.5\n  - c\n retired: A4, A1")
+    == ["A0", "A5", "A2", "A2.6"]
+}

@@ -17,7 +17,8 @@ pub const max_position = 999_999_999
 pub data Activity {
   title: Text,
   line: Int,
-  fixed: Position? = none,  // The last position of a step's number, if the list gives it.
+  fixed: Position? = none,       // The last position of a step's number, if the list gives it.
+  retired: List<Position> = [],  // The positions that none of its steps may have.
   arrows: Set<Arrow> = Set(),
   steps: List<ActivityId> = [],
 }
@@ -50,13 +51,15 @@ pub table Problem | message: Str {
   under_arrows    | "this is under a bullet of arrows: indent it less, or retitle that activity"
   uneven_indent   | "this activity doesn't line up with the steps before it"
   tab_indent      | "indent with plain spaces, and not with tabs"
-  unknown_line    | "begin the line with -, input:, rule:, output:, equipment: or bundle"
+  unknown_line    | "begin the line with -, input:, rule:, output:, equipment:, retired: or bundle"
   empty_name      | "a name is missing"
   bad_quotes      | "a quoted name needs a closing quote, and then a comma or the end of the line"
   control_char    | "the line has a control character"
   bad_bundle      | "write a bundle as \"bundle Name: First arrow, Second arrow\""
   bundle_twice    | "this bundle is already declared"
   circular_bundle | "this bundle is inside itself"
+  loose_retired   | "retired numbers have to be indented below their parent"
+  bad_retired     | "write retired numbers as \"retired: A3.1, A3.4\""
   top_number      | "the top activity's number has to be A0"
   loose_parent    | "give this number's parent a fixed number too"
   wrong_parent    | "a number has to continue its parent's by one position, as A3 does A0 and A3.2 does A3"
@@ -125,6 +128,8 @@ fn Reader.read_line(edit self, line: Str) {
     if has_bullet { @arrows_bullet = spaces.size }
   } else if has_bullet {
     @add_activity(spaces.size, rest)
+  } else if listed is some(numbers) and spelling.key(heading) == "retired" {
+    @retire(spaces.size, numbers)
   } else if keyword == "bundle" {
     @add_bundle(rest)
   } else {
@@ -184,6 +189,18 @@ fn cut_number(written: Str) -> (Text?, Str) {
 fn looks_like_number(text: Str) -> Bool {
   positions = text.strip_prefix("A") else return false
   not positions.is_empty() and positions.bytes.all(byte => byte.is_digit() or byte == '.')
+}
+
+fn Reader.retire(edit self, indent: Int, listed: Str) {
+  @close_to(indent)
+  parent = @open.last() else fail @mistake(:loose_retired)
+  for written in listed.split(',') {
+    number = spelling.without_invisible(spelling.tidy(written))
+    if not looks_like_number(number) { fail @mistake(:bad_retired) }
+
+    position = @reserve(parent, number)
+    @activities[parent.id].retired.push(position)
+  }
 }
 
 // Returns a number's last position, which no later line can then give under that parent.

@@ -348,3 +348,40 @@ test "a number continues its parent's, which is fixed" {
   expect parse("{above}  - x\n   - [A3.1.1] y") fails Mistake { line: 4, problem: :loose_parent }
   expect parse("{above} - x\n - [A3] y") fails Mistake { line: 4, problem: :number_twice }
 }
+
+test "retired numbers belong to the activity that they're indented under" {
+  activities = parse("""
+    - Top
+      retired: A9,\u{a0}A\u{200b}2 ,A4
+      - [A3] Build
+        Retired : A3.2
+        - retired: A3.1
+      retired: A1
+      input: a9
+    """).activities
+
+  expect activities.map(activity => activity.retired) == [[9, 2, 4, 1], [2], []]
+  expect activities[2].title == "retired: A3.1" and arrows_of(activities[top]) == ["input a9"]
+}
+
+fn refusal(source: Str) -> (Int, Problem)? {
+  _ = parse(source) catch e { return (e.line, e.problem) }
+  none
+}
+
+test "a wrong retired number names its line" {
+  expect refusal("- Top\nretired: A1") == (2, :loose_retired)
+  expect refusal("- Top\n - input: x\n  retired: A1") == (3, :under_arrows)
+  expect refusal("- Top\n - Step\n  retired: A1.1") == (3, :loose_parent)
+  expect refusal("- Top\n - [A1] Step\n  retired: A2") == (3, :wrong_parent)
+  expect refusal("- Top\n retired: A1.1") == (2, :wrong_parent)
+  expect refusal("- Top\n retired: {each("A0", "A01", "A1000000000")}") == (2, :bad_position)
+  expect refusal("- Top\n retired: {each("", "A1,", "a1", "[A1]", "A1 A2", "1")}")
+    == (2, :bad_retired)
+}
+
+test "the later line is the mistake if a number is given twice" {
+  (first, second) = (each("- [A2] x", "retired: A2"), each("- [A2] y", "retired: A1, A2"))
+  expect refusal("- Top\n {first}\n - z\n {second}") == (4, :number_twice)
+  expect refusal("- Top\n retired: A2, A2") == (2, :number_twice)
+}
