@@ -4,6 +4,7 @@ import io
 import system
 import ./book { Book }
 import ./folder
+import ./numbering
 import ./outline
 import ./page
 import ./report
@@ -31,11 +32,15 @@ data Stop { exit_code: u8, message: Text }
 
 fn read_book(path: Path) -> Book {
   source = io.read_text(path) catch e { fail Stop { exit_code: bad_input, message: "{e}" } }
-  process = outline.parse(source) catch e {
+  parse_book(source) catch e {
     fail Stop { exit_code: bad_input, message: "line {e.line}: {e.problem.message}" }
   }
+}
 
-  Book.new(process)
+fn parse_book(source: Str) -> Book {
+  sheets = Book.new(outline.parse(source))
+  numbering.check_positions(sheets.process.activities)
+  sheets
 }
 
 fn save_sheets(sheets: Book, out: Path) {

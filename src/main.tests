@@ -411,3 +411,19 @@ test "nothing is drawn if a number is both fixed and retired" with scenarios {
     expect read_file("out/A-0.svg") is none
   })
 }
+
+test "the first step in the flow that has no number left is refused" with scenarios {
+  source = "- Make\n  - Test\n    input: Pump\n  - Build\n    output: Pump\n"
+  with_list("{source}  retired: A999999997", () => {
+    expect run_command("check list").stdout.contains("A999999998 Build\n  A999999999 Test\n")
+
+    message = "this step's position would have more than nine digits: give it a number"
+    write_file("list", "{source}  retired: A999999998")
+    expect run_command("check list")
+      == CommandResult { exit_code: 2, stderr: "sheets: line 2: {message}\n" }
+
+    write_file("list", "{source}  - [A999999999] Pack")
+    expect run_command("draw list -o out")
+      == CommandResult { exit_code: 2, stderr: "sheets: line 4: {message}\n" }
+  })
+}

@@ -2,7 +2,7 @@
 // step, and A2.1 for the first step of that, unless the list fixes other numbers.
 part proofs/numbering
 
-import ./outline { Activity, ActivityId, Position, is_tree, top }
+import ./outline { Activity, ActivityId, Mistake, Position, is_tree, max_position, top }
 
 // `path` has the position of each step on the way down from the top activity.
 pub data Node { id: ActivityId, path: List<Position> }
@@ -73,6 +73,21 @@ fn positions_under(activities: [Activity], parent: Activity) -> List<Position> {
   }
 
   positions
+}
+
+// Refuses a list in which counting on leads to a position that couldn't be written in it. The steps
+// have to be in order of flow, which decides whose position that is.
+pub fn check_positions(activities: [Activity]) {
+  claim succeeds == every parent in activities {
+    every at in 0..parent.steps.size { position_at(activities, parent, at) <= 999_999_999 }
+  }
+
+  for parent in activities {
+    if positions_under(activities, parent).find_where(position => position > max_position)
+        is some(at) {
+      fail Mistake { line: activities[parent.steps[at]].line, problem: :no_number_left }
+    }
+  }
 }
 
 // The activity that a reader finds by looking for each position in turn, sheet by sheet.

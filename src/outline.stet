@@ -64,6 +64,7 @@ pub table Problem | message: Str {
   loose_parent    | "give this number's parent a fixed number too"
   wrong_parent    | "a number has to continue its parent's by one position, as A3 does A0 and A3.2 does A3"
   bad_position    | "a position has one to nine digits, and doesn't begin with 0"
+  no_number_left  | "this step's position would have more than nine digits: give it a number"
   number_twice    | "this number is already given"
 }
 
