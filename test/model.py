@@ -2,6 +2,8 @@
 nothing with the program.
 """
 import random
+import re
+from itertools import count
 
 ROLES = ["input", "rule", "output", "equipment"]
 WITH_ARTICLE = {"input": "an input", "rule": "a rule", "output": "an output", "equipment": "equipment"}
@@ -26,6 +28,25 @@ def random_list(seed):
     return "\n".join(lines)
 
 
+def with_some_numbers(source, seed):
+    """Fixes and retires some numbers in a random list. They skip, are out of order, and may be long."""
+    draw, lines, parents = random.Random(seed), [], {}
+    for line in source.split("\n"):
+        indent, bullet, title = line.partition("- ")
+        if not bullet:
+            lines.append(line)
+            continue
+        depth = len(indent) // 2
+        free = parents.get(depth - 1) if depth else ["A0"]
+        number = free.pop() if free and draw.random() < 0.6 else None
+        lines.append(f"{indent}- [{number}] {title}" if number else line)
+        prefix = "A" if depth == 0 else number and f"{number}."
+        parents[depth] = prefix and [f"{prefix}{at}" for at in draw.sample([*range(1, 20), 888888888], 20)]
+        if prefix and draw.random() < 0.4:
+            lines.append(f"{indent}  retired: {parents[depth].pop()}, {parents[depth].pop()}")
+    return "\n".join(lines)
+
+
 class Process:
     def __init__(self, source):
         """Reads a list that's indented by twos, and has no quotes and one spelling of each name."""
@@ -35,14 +56,25 @@ class Process:
             depth = (len(line) - len(content)) // 2
             before, _, listed = content.partition(": ")
             if content.startswith("- "):
-                latest[depth] = {"title": content[2:], "line": number, "depth": depth, "arrows": [], "steps": []}
+                fixed, title = re.fullmatch(r"- (?:\[(A[0-9.]+)\] )?(.*)", content).groups()
+                latest[depth] = {"title": title, "line": number, "depth": depth, "arrows": [], "steps": [],
+                                 "fixed": fixed, "retired": []}
                 if depth > 0:
                     latest[depth - 1]["steps"].append(latest[depth])
             elif content.startswith("bundle "):
                 self.bundles[before[len("bundle "):]] = listed.split(", ")
             elif before in ROLES:
                 latest[depth - 1]["arrows"] += [(before, name) for name in listed.split(", ")]
+            elif before == "retired":
+                latest[depth - 1]["retired"] += listed.split(", ")
         self.top = latest[0]
+
+    def step_numbers(self, number, parent, steps):
+        """The numbers of an activity's steps, which are given in order of flow."""
+        prefix = "A" if number == "A0" else f"{number}."
+        given = parent["retired"] + [step["fixed"] for step in steps if step["fixed"]]
+        counter = count(max((int(taken[len(prefix):]) for taken in given), default=0) + 1)
+        return [step["fixed"] or f"{prefix}{next(counter)}" for step in steps]
 
     def parts(self, name):
         return set().union(*map(self.parts, self.bundles[name])) if name in self.bundles else {name}

@@ -10,7 +10,7 @@ import xml.etree.ElementTree as xml
 from itertools import combinations
 from pathlib import Path
 
-from model import Process, random_list
+from model import Process, random_list, with_some_numbers
 from picture import (WIDTHS, around, grown, heading, is_inside, mark_area, on_page, overlaps, points, read_line,
                      rect_area, rows, seen_from, text_area, words)
 
@@ -281,9 +281,8 @@ def check_sheet(process, number, parent, parent_sheet, tags):
     boxes = {box.get("id"): box for box in sheet.findall(".//g[@class='box']")}
     by_title = {step["title"]: step for step in (parent["steps"] if parent_sheet else [parent])}
     steps = {name: by_title.pop(words(box[1])) for name, box in boxes.items()}
-    prefix = "A" if number == "A0" else f"{number}."
     assert not by_title
-    assert list(boxes) == ([f"{prefix}{at + 1}" for at in range(len(boxes))] if parent_sheet else ["A0"])
+    assert list(boxes) == (process.step_numbers(number, parent, steps.values()) if parent_sheet else ["A0"])
     check_captions(process, steps, boxes)
 
     own = {number: parent} if parent_sheet else {}
@@ -340,7 +339,9 @@ awkward = [
     f"bundle Kit: {'Member' * 40}, a\n- Top\n  rule: Kit",
     *(f"- a{letter * 60}\n  output: a{letter * 60}" for letter in WIDTHS if letter not in " ,"),
 ]
-for source in [example, *awkward, *map(random_list, range(int(os.environ.get("SEEDS", 120))))]:
+seeds = range(int(os.environ.get("SEEDS", 120)))
+partly_fixed = [with_some_numbers(random_list(seed), seed) for seed in seeds[::2]]
+for source in [example, *awkward, *map(random_list, seeds), *partly_fixed]:
     try:
         check_list(source)
     except Exception:
