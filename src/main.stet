@@ -20,6 +20,7 @@ claim never uses files except [files.read, folder.replace_sheets]
 type Command =
   | draw(file: cli.File, Draw)  // write the sheets as SVG files, and list the differences
   | check(file: cli.File)       // number the activities, and list the differences
+  | number(file: cli.File)      // print the list with every activity's number fixed
 
 data Draw {
   out: cli.File,  // the folder for the sheets
@@ -30,18 +31,19 @@ Draw is cli.Cli { out as "-o --out FOLDER" }
 
 data Stop { exit_code: u8, message: Text }
 
-fn read_book(path: Path) -> Book {
-  source = io.read_text(path) catch e { fail Stop { exit_code: bad_input, message: "{e}" } }
-  parse_book(source) catch e {
-    fail Stop { exit_code: bad_input, message: "line {e.line}: {e.problem.message}" }
-  }
+fn read_list(path: Path) -> Text {
+  io.read_text(path) catch e { fail Stop { exit_code: bad_input, message: "{e}" } }
 }
+
+fn read_book(path: Path) -> Book { parse_book(read_list(path)) }
 
 fn parse_book(source: Str) -> Book {
   sheets = Book.new(outline.parse(source))
   numbering.check_positions(sheets.process.activities)
   sheets
 }
+
+fn describe(mistake: outline.Mistake) -> Text { "line {mistake.line}: {mistake.problem.message}" }
 
 fn save_sheets(sheets: Book, out: Path) {
   folder.replace_sheets(out, page.render_all(sheets)) catch folder.InTheWay(found) {
@@ -67,6 +69,11 @@ fn run(command: Command) -> u8 {
       save_sheets(sheets, options.out.path())
       print_report(sheets, "")
     }
+    :number(file) => {
+      source = read_list(file.path())
+      io.write_stdout(report.numbered_list(parse_book(source), source))
+      0
+    }
   }
 }
 
@@ -75,6 +82,8 @@ fn main() -> u8 {
   run(command) catch e {
     match e {
       Stop(stop) => io.report(stop.exit_code, "sheets: {system.unquoted_line(stop.message)}")
+      outline.Mistake(mistake) =>
+        io.report(bad_input, "sheets: {system.unquoted_line(describe(mistake))}")
       io.Error(failure) => io.report(lost_output, "sheets: {failure}")
     }
   }

@@ -120,7 +120,7 @@ fn Reader.read_line(edit self, line: Str) {
   spaces = spelling.without_invisible(margin)
   if spaces.bytes.any(byte => byte != ' ') { fail @mistake(:tab_indent) }
 
-  (first_word, rest) = unicode.split_prefix_where(content, c => not c.is_space())
+  (first_word, rest) = cut_word(content)
   keyword = spelling.key(first_word)
   has_bullet = keyword is "-" | "*"
   (heading, listed) = (if has_bullet { rest } else { content }).cut(':')
@@ -137,6 +137,8 @@ fn Reader.read_line(edit self, line: Str) {
     fail @mistake(:unknown_line)
   }
 }
+
+fn cut_word(text: Str) -> (Str, Str) { unicode.split_prefix_where(text, c => not c.is_space()) }
 
 fn role_named(heading: Str) -> Role? {
   word = spelling.key(heading)
@@ -185,6 +187,15 @@ fn cut_number(written: Str) -> (Text?, Str) {
   (inside, some(title)) = opened.cut(']') else return (none, written)
   number = spelling.without_invisible(inside)
   if looks_like_number(number) { (number, title) } else { (none, written) }
+}
+
+// Returns an activity's line with this number directly before its title, unless it has a number.
+pub fn with_number(line: Str, number: Str) -> Text {
+  (_, written) = cut_word(spelling.cut_margin(line).1)
+  if cut_number(written).0 is not none { return line }
+
+  title = spelling.from_first_word(written)
+  "{line[..line.size - title.size]}[{number}] {title}"
 }
 
 fn looks_like_number(text: Str) -> Bool {

@@ -1,6 +1,7 @@
 // The text that the commands print.
 import ./book { Book }
 import ./numbering
+import ./outline
 
 pub fn index(book: Book) -> Text {
   var text = ""
@@ -9,6 +10,18 @@ pub fn index(book: Book) -> Text {
   }
 
   text
+}
+
+// Returns the list that the book was read from, with every activity's number fixed.
+pub fn numbered_list(book: Book, source: Str) -> Text {
+  // This keeps any carriage returns and byte order mark, which `lines` would drop.
+  var lines = source.split('\n').map(line => Text(line))
+  for node in numbering.all_nodes(book.process.activities) {
+    edit line = lines[book.activity(node).line - 1]
+    line = outline.with_number(line, node.number())
+  }
+
+  lines.join("\n")
 }
 
 pub fn differences(book: Book) -> Text {

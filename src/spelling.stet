@@ -19,6 +19,14 @@ pub fn tidy(text: Str) -> Text {
   unicode.words(text).filter(word => not looks_empty(word)).join(" ")
 }
 
+// Skips what `tidy` would leave out at the start. Invisible characters that touch the first word
+// are part of it.
+pub fn from_first_word(text: Str) -> Str {
+  (margin, _) = cut_margin(text)
+  touching = unicode.split_where(margin, c => c.is_space()).last() else ""
+  text[margin.size - touching.size..]
+}
+
 // Texts have the same key if they differ only in spacing, in invisible characters, or in case
 // outside their units. A unit is any run of letters that follows a digit, directly or after spaces.
 pub fn key(text: Str) -> Text {
