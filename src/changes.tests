@@ -61,3 +61,13 @@ test "each list's own bundles are expanded, and its first spelling is shown" {
   expect lines_between(old_source, "bundle Spare: KIT\n- Top\n input: kit, tube")
     == [`A0 loses input "Red cap"`, `A0 gains input "KIT"`]
 }
+
+test "sheets go by number, with the overview first" {
+  small = page.render_all(book_of("- Old"))
+  large =
+    page.render_all(book_of("- New\n - [A10] a\n  - b\n - [A2] c\n  - d\n   - e\n - [A9] f\n  - g"))
+  details: List<Text> = ["A0", "A2", "A2.1", "A9", "A10"]
+  expect to_sheets(small, large).reissue == ["A-0"] + details
+  expect to_sheets(large, small) == SheetChanges { reissue: ["A-0"], withdraw: details }
+  expect to_sheets(large, large).is_empty()
+}

@@ -3,6 +3,7 @@ import cli
 import io
 import system
 import ./book { Book }
+import ./changes
 import ./folder
 import ./numbering
 import ./outline
@@ -19,8 +20,9 @@ claim never uses files except [files.read, folder.replace_sheets]
 // Draws a nested list of activities as four-sided process sheets.
 type Command =
   | draw(file: cli.File, Draw)  // write the sheets as SVG files, and list the differences
-  | check(file: cli.File)       // number the activities, and list the differences
-  | number(file: cli.File)      // print the list with every activity's number fixed
+  | check(file: cli.File)  // number the activities, and list the differences
+  | number(file: cli.File)  // print the list with every activity's number fixed
+  | changes(old: cli.File, new: cli.File)  // list what changed, and the sheets to approve again
 
 data Draw {
   out: cli.File,  // the folder for the sheets
@@ -36,6 +38,13 @@ fn read_list(path: Path) -> Text {
 }
 
 fn read_book(path: Path) -> Book { parse_book(read_list(path)) }
+
+// With two lists, a mistake has to say which one it's in.
+fn read_revision(file: cli.File) -> Book {
+  read_book(file.path()) catch outline.Mistake(mistake) {
+    fail Stop { exit_code: bad_input, message: "\"{file.text()}\": {describe(mistake)}" }
+  }
+}
 
 fn parse_book(source: Str) -> Book {
   sheets = Book.new(outline.parse(source))
@@ -58,7 +67,15 @@ fn print_report(sheets: Book, preface: Str) -> u8 {
   if sheets.difference_count() > 0 { sheets_differ } else { 0 }
 }
 
+fn print_changes(old_book: Book, new_book: Book) -> u8 {
+  sheets = changes.to_sheets(page.render_all(old_book), page.render_all(new_book))
+  io.write_stdout(report.revision(changes.to_activities(old_book, new_book), sheets))
+  if sheets.is_empty() { 0 } else { sheets_differ }
+}
+
 fn run(command: Command) -> u8 {
+  claim if command is not :draw(_, _) { folder.replace_sheets never called }
+
   match command {
     :check(file) => {
       sheets = read_book(file.path())
@@ -74,6 +91,7 @@ fn run(command: Command) -> u8 {
       io.write_stdout(report.numbered_list(parse_book(source), source))
       0
     }
+    :changes(old_file, new_file) => print_changes(read_revision(old_file), read_revision(new_file))
   }
 }
 

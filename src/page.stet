@@ -7,6 +7,7 @@ import ./footer { Footer }
 import ./geometry { Point }
 import ./lettering
 import ./numbering { Node }
+import ./outline { Position }
 
 const margin = 32
 const smallest_width = 900
@@ -17,7 +18,8 @@ const frame_padding = 20
 // title.
 pub const signature = "Drawn by Four Sided Process Sheets"
 
-pub data Page { file_name: Text, svg: Text }
+// `path` is that of the activity in the sheet's heading.
+pub data Page { number: Text, path: List<Position>, file_name: Text, svg: Text }
 
 pub fn render_all(book: Book) -> List<Page> {
   // Each sheet becomes one page, which is named by its number.
@@ -27,11 +29,13 @@ pub fn render_all(book: Book) -> List<Page> {
     result[at + 1].file_name == "{sheet.number()}.svg"
   }
 
+  claim every page in result { page.file_name == "{page.number}.svg" }
+
   [render(book, book.overview)] + book.details.map((_, sheet) => render(book, sheet))
 }
 
 fn render(book: Book, sheet: Sheet) -> Page {
-  claim result.file_name == "{sheet.number()}.svg"
+  claim result.file_name == "{sheet.number()}.svg" and result.number == sheet.number()
 
   diagram = Diagram.new(book, sheet)
   subject = sheet.subject else sheet.boxes[0]
@@ -66,7 +70,8 @@ fn render(book: Book, sheet: Sheet) -> Page {
 
     """
 
-  Page { file_name: file_name(sheet.number()), svg: svg.xml() }
+  number = sheet.number()
+  Page { number, path: subject.path, file_name: file_name(number), svg: svg.xml() }
 }
 
 fn parent_sheet(node: Node) -> Text { node.parent_number() else overview_number }

@@ -1,5 +1,3 @@
-import ./outline
-
 fn pages_of(source: Str) -> List<Page> { render_all(Book.new(outline.parse(source))) }
 
 test "each activity with steps has a sheet, which is linked both ways" {

@@ -1,5 +1,6 @@
 // The text that the commands print.
 import ./book { Book }
+import ./changes { SheetChanges }
 import ./numbering
 import ./outline
 
@@ -34,4 +35,13 @@ pub fn differences(book: Book) -> Text {
 
   sheets = (book.details.size + 1).with_noun("sheet", "sheets")
   text + "{sheets}, {book.difference_count().with_noun("difference", "differences")}\n"
+}
+
+pub fn revision(activity_lines: [Text], sheets: SheetChanges) -> Text {
+  activity_lines.map(line => "{line}\n").join("")
+    + "Reissue: {listed(sheets.reissue)}\nWithdraw: {listed(sheets.withdraw)}\n"
+}
+
+fn listed(numbers: [Text]) -> Text {
+  if numbers.is_empty() { "none" } else { numbers.join(", ") }
 }
