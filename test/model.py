@@ -69,6 +69,12 @@ class Process:
                 latest[depth - 1]["retired"] += listed.split(", ")
         self.top = latest[0]
 
+    def activities(self):
+        found = [self.top]
+        for activity in found:
+            found += activity["steps"]
+        return found
+
     def step_numbers(self, number, parent, steps):
         """The numbers of an activity's steps, which are given in order of flow."""
         prefix = "A" if number == "A0" else f"{number}."
@@ -126,3 +132,25 @@ class Process:
         """The bundles among these names, and those inside them."""
         return {inner for name in names if name in self.bundles
                 for inner in {name} | self.bundles_in(self.bundles[name])}
+
+
+def in_order(numbers):
+    """Position by position, with A-0 first."""
+    return sorted(numbers, key=lambda number: [] if number == "A-0" else [*map(int, number[1:].split("."))])
+
+
+def changes(old_process, old, new_process, new):
+    """The lines about two lists' activities, which are given by number."""
+    lines = []
+    for number in in_order({*old, *new}):
+        if number not in new:
+            lines.append(f'{number} removed "{old[number]["title"]}"')
+        elif number not in old:
+            lines.append(f'{number} added "{new[number]["title"]}"')
+        else:
+            if old[number]["title"] != new[number]["title"]:
+                lines.append(f'{number} retitled from "{old[number]["title"]}" to "{new[number]["title"]}"')
+            had, has = old_process.plain(old[number]["arrows"]), new_process.plain(new[number]["arrows"])
+            lines += [f'{number} {verb} {role} "{name}"' for verb, arrows in [("loses", had - has), ("gains", has - had)]
+                      for role in ROLES for its_role, name in sorted(arrows) if its_role == role]
+    return lines

@@ -40,6 +40,15 @@ awk 'BEGIN {
 expect_exit 0 "$PROGRAM" draw long -o chain
 expect_text chain/A0.svg 'A19999 output: part 19999 → A20000 input: part 19999'
 
+# Fixing all those numbers changes no sheet, and a new first step then changes just one.
+expect_exit 0 "$PROGRAM" number long
+mv out fixed
+expect_text fixed '  - [A20000] Step 20000'
+expect_exit 0 "$PROGRAM" changes long fixed
+printf '  - Issue plan\n    output: plan\n' >> fixed
+expect_exit 1 "$PROGRAM" changes long fixed
+printf 'A20001 added "Issue plan"\nReissue: A0\nWithdraw: none\n' | diff - out
+
 # A number that's too long for a file's name fails before any old sheet is removed.
 awk 'BEGIN { for (i = 0; i < 200; i++) { print indent "- Step"; indent = indent " " } }' > deep
 expect_exit 3 "$PROGRAM" draw deep -o pump

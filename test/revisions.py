@@ -1,0 +1,84 @@
+#!/usr/bin/env python3
+"""Revises random lists, and compares what `number` and `changes` print with the files that `draw`
+writes, and with model.py.
+"""
+import os
+import random
+import re
+import subprocess
+from pathlib import Path
+
+from model import ROLES, Process, changes, in_order, random_list, with_some_numbers
+
+
+def run_program(*arguments):
+    run = subprocess.run([os.environ["PROGRAM"], *arguments], capture_output=True, encoding="utf-8")
+    assert run.stderr == "", run.stderr
+    return run.returncode, run.stdout
+
+
+def revised(source, draw):
+    """Makes a few edits to the arrows, bundles, titles and steps, and leaves the numbers alone."""
+    lines = source.split("\n")
+    for edit in range(draw.randrange(4)):
+        at = draw.randrange(len(lines))
+        indent = re.match(" *", lines[at])[0]
+        if lines[at].startswith("bundle"):
+            lines[at] += f", Part {edit}"
+        elif not lines[at].startswith(f"{indent}- "):
+            lines[at] = "" if "retired" not in lines[at] else lines[at]
+        elif indent and draw.random() < 0.3:
+            lines.insert(at, f"{indent}- New job {edit}\n{indent}  output: a")
+        elif draw.random() < 0.5:
+            lines[at] += " again"
+        else:
+            lines.insert(at + 1, f"{indent}  {draw.choice(ROLES)}: {draw.choice(['a', 'f', 'Zinc'])}")
+    return "\n".join(lines)
+
+
+def read_revision(name, source):
+    """Returns the list's process, its activities by number, and its sheets' files by number."""
+    Path(name).write_text(source, encoding="utf-8")
+    run_program("draw", name, "-o", "out")
+    sheets = {path.stem: path.read_bytes() for path in Path("out").iterdir()}
+
+    # Each title is on one line, and no two are the same.
+    process, index = Process(source), run_program("check", name)[1].split("\n\n")[0]
+    numbers = {title: number for number, title in re.findall(r"(\S+) (.*)", index)}
+    activities = {numbers[activity["title"]]: activity for activity in process.activities()}
+    assert len(activities) == len(numbers)
+    assert all(activity["fixed"] in [None, number] for number, activity in activities.items())
+    assert not any(number in activities for activity in activities.values() for number in activity["retired"])
+
+    lines = source.split("\n")
+    for number, activity in activities.items():
+        if not activity["fixed"]:
+            lines[activity["line"] - 1] = lines[activity["line"] - 1].replace("- ", f"- [{number}] ", 1)
+    assert run_program("number", name) == (0, "\n".join(lines))
+    Path("numbered").write_text("\n".join(lines), encoding="utf-8")
+    run_program("draw", "numbered", "-o", "out")
+    assert {path.stem: path.read_bytes() for path in Path("out").iterdir()} == sheets
+    return process, activities, sheets
+
+
+def check_changes(old_name, old, new_name, new):
+    reissue = [number for number, svg in new[2].items() if old[2].get(number) != svg]
+    withdraw = [number for number in old[2] if number not in new[2]]
+    lines = changes(*old[:2], *new[:2]) + [
+        f"{heading}: {', '.join(in_order(numbers)) or 'none'}"
+        for heading, numbers in [("Reissue", reissue), ("Withdraw", withdraw)]]
+    assert run_program("changes", old_name, new_name) == (1 if reissue or withdraw else 0, "\n".join(lines) + "\n")
+
+
+for seed in range(int(os.environ.get("SEEDS", 40))):
+    source = with_some_numbers(random_list(seed), seed)
+    try:
+        old = read_revision("old", source)
+        if seed % 2:
+            source = Path("numbered").read_text(encoding="utf-8")
+        new = read_revision("new", revised(source, random.Random(seed)))
+        check_changes("old", old, "new", new)
+        check_changes("new", new, "old", old)
+    except Exception:
+        print(f"Seed {seed} failed:", source, sep="\n")
+        raise
