@@ -5,7 +5,7 @@ import ./arrows { Arrow, Role }
 import ./balance { Difference }
 import ./numbering { Node }
 import ./order
-import ./outline { Activity, ActivityId, Outline, is_tree }
+import ./outline { Activity, ActivityId, Outline, gives_numbers_once, is_tree }
 import ./wiring { Link, Outside, Port, Wiring }
 
 // A difference, as it's marked on the sheets and listed in the report. A tag looks like "D3".
@@ -77,9 +77,10 @@ pub proof fn has_both_ends(process: Outline, sheet: Sheet, id: ActivityId, name:
 
 pub fn Book.new(take process: Outline) -> Book {
   proved require process.activities.size > 0 and is_tree(process.activities)
+  proved require gives_numbers_once(process.activities)
   claim order.is_rearranged(result.process.activities, old process.activities)
   claim identical(result.process.bundles, old process.bundles)
-  claim is_tree(result.process.activities)
+  claim is_tree(result.process.activities) and gives_numbers_once(result.process.activities)
 
   // The overview shows the top activity alone, with no marks of its own.
   claim result.overview.subject is none and result.overview.findings.is_empty()
@@ -96,13 +97,14 @@ pub fn Book.new(take process: Outline) -> Book {
   spec listed = process.activities
   order.arrange(edit process)
   proof order.stays_a_tree(process.activities, listed)
+  proof order.still_gives_numbers_once(process.activities, listed)
   details = detail_sheets(process)
   overview = wire(process, none, [numbering.top_node()], outline.top)
   Book { process, overview, details }
 }
 
 fn detail_sheets(process: Outline) -> Map<ActivityId, Sheet> {
-  proved require is_tree(process.activities)
+  proved require is_tree(process.activities) and gives_numbers_once(process.activities)
   claim every id, activity in process.activities { result.has(id) == (activity.steps.size > 0) }
   claim every id, sheet in result { is_detail(sheet, process, id) }
 
@@ -124,7 +126,8 @@ fn detail_sheets(process: Outline) -> Map<ActivityId, Sheet> {
 
 // `found` is the number of differences on earlier sheets.
 fn detail_sheet(process: Outline, node: Node, found: Int) -> Sheet {
-  proved require numbering.is_right(process.activities, node)
+  proved require gives_numbers_once(process.activities)
+    and numbering.is_right(process.activities, node)
   claim is_detail(result, process, node.id)
 
   var sheet = wire(process, node, numbering.steps_of(process.activities, node), node.id)

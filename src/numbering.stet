@@ -2,7 +2,9 @@
 // step, and A2.1 for the first step of that, unless the list fixes other numbers.
 part proofs/numbering
 
-import ./outline { Activity, ActivityId, Mistake, Position, is_tree, max_position, top }
+import ./outline {
+  Activity, ActivityId, Mistake, Position, fixed_of, gives_numbers_once, is_tree, max_position, top,
+}
 
 // `path` has the position of each step on the way down from the top activity.
 pub data Node { id: ActivityId, path: List<Position> }
@@ -43,16 +45,40 @@ fn number_at(path: [Position]) -> Text {
   number
 }
 
-pub spec fn fixed_of(activities: [Activity], id: ActivityId) -> Position? {
-  (try activities.get(id)).fixed
+spec fn highest(positions: [Position]) -> Int {
+  claim every position in positions { position <= result }
+  claim if positions.size == 0 {
+    result == 0
+  } else {
+    any position in positions { position == result }
+  }
+
+  last = positions.last() else return 0
+  max(highest(positions[..positions.size - 1]), last)
+}
+
+// The highest position that's fixed or retired under a parent, or 0 if there's none.
+spec fn highest_given(activities: [Activity], parent: Activity) -> Int {
+  highest(parent.retired + parent.steps.filter_map(id => fixed_of(activities, id)))
 }
 
 // A step has its fixed position. Those without one count on from the highest fixed or retired one.
 pub spec fn position_at(activities: [Activity], parent: Activity, at: Int) -> Int {
   step = parent.steps.get(at) else return 0
-  highest = (parent.retired + parent.steps.filter_map(id => fixed_of(activities, id))).max() else 0
   counted = parent.steps[..at].count(id => fixed_of(activities, id) is none)
-  fixed_of(activities, step) else (highest + counted + 1)
+  fixed_of(activities, step) else (highest_given(activities, parent) + counted + 1)
+}
+
+// A step keeps its fixed position, and no step has another's position or a retired one.
+pub proof fn positions_are_kept(activities: [Activity], parent: Activity, at: Int, other: Int) {
+  require gives_numbers_once(activities) and activities.has(parent)
+  require 0 <= at < parent.steps.size and 0 <= other < parent.steps.size
+
+  spec position = position_at(activities, parent, at)
+
+  claim if fixed_of(activities, parent.steps[at]) is some(fixed) { position == fixed }
+  claim (position == position_at(activities, parent, other)) == (at == other)
+  claim every retired in parent.retired { position != retired }
 }
 
 // Returns the position of each of an activity's steps, in their order.
@@ -63,7 +89,11 @@ fn positions_under(activities: [Activity], parent: Activity) -> List<Position> {
   var latest: Int =
     (parent.retired + parent.steps.filter_map(id => activities[id].fixed)).max() else 0
   var positions = List<Position>()
-  for id in parent.steps {
+  for at, id in parent.steps {
+    invariant latest
+      == highest_given(activities, parent)
+        + parent.steps[..at].count(id => fixed_of(activities, id) is none)
+
     if activities[id].fixed is some(position) {
       positions.push(position)
     } else {
@@ -120,7 +150,7 @@ pub fn steps_of(activities: [Activity], parent: Node) -> List<Node> {
     step.path == parent.path + [position_at(activities, activities[parent.id], at)]
   }
 
-  claim if is_right(activities, parent) {
+  claim if gives_numbers_once(activities) and is_right(activities, parent) {
     every step in result { is_right(activities, step) }
   }
 
@@ -135,7 +165,10 @@ pub fn steps_of(activities: [Activity], parent: Node) -> List<Node> {
 
 // Returns all the activities, each followed by those below it.
 pub fn all_nodes(activities: [Activity]) -> List<Node> {
-  claim every node in result { is_right(activities, node) }
+  claim if gives_numbers_once(activities) {
+    every node in result { is_right(activities, node) }
+  }
+
   claim if is_tree(activities) {
     every id in 0..activities.size {
       any node in result { node.id == id }
@@ -144,7 +177,10 @@ pub fn all_nodes(activities: [Activity]) -> List<Node> {
 
   var nodes = List<Node>(), pending: List<Node> = [top_node()]
   while pending.pop() is some(node) {
-    invariant every node in nodes + pending { is_right(activities, node) }
+    invariant if gives_numbers_once(activities) {
+      every node in nodes + pending { is_right(activities, node) }
+    }
+
     invariant has_id(nodes, top) or has_id(pending, top)
     invariant every node in nodes {
       node.id < activities.size

@@ -1,6 +1,6 @@
 // Chooses the order of the boxes down each diagonal.
 import graph
-import ./outline { Activity, Outline, is_tree }
+import ./outline { Activity, Outline, gives_numbers_once, is_tree }
 import ./wiring
 
 // Whether nothing has changed but the order of each activity's steps.
@@ -14,6 +14,13 @@ pub spec fn is_rearranged(now: [Activity], listed: [Activity]) -> Bool {
 pub proof fn stays_a_tree(now: [Activity], listed: [Activity]) {
   require is_rearranged(now, listed) and is_tree(listed)
   claim is_tree(now)
+}
+
+pub proof fn still_gives_numbers_once(now: [Activity], listed: [Activity]) {
+  require is_rearranged(now, listed) and is_tree(listed) and gives_numbers_once(listed)
+  claim gives_numbers_once(now)
+
+  stays_a_tree(now, listed)
 }
 
 // Puts each activity's steps in the order in which they're drawn and numbered.

@@ -44,6 +44,22 @@ pub spec fn is_tree(activities: [Activity]) -> Bool {
     }
 }
 
+pub spec fn fixed_of(activities: [Activity], id: ActivityId) -> Position? {
+  (try activities.get(id)).fixed
+}
+
+// No step's fixed position is retired, or is another step's under the same parent.
+pub spec fn gives_numbers_once(activities: [Activity]) -> Bool {
+  every parent in activities {
+    every at, step in parent.steps {
+      if fixed_of(activities, step) is some(position) {
+        not parent.retired.has(position)
+          and every other in 0..at { fixed_of(activities, parent.steps[other]) != position }
+      }
+    }
+  }
+}
+
 pub table Problem | message: Str {
   no_activity     | "there's no activity: begin with a line such as \"- Make the device\""
   second_top      | "there's already a top activity: indent this one below it"
@@ -88,10 +104,17 @@ type Reader {
   bundle_lines: Map<Text, Int> = Map(),
   given: Set<(ActivityId, Position)> = Set(),  // Each number so far, with its parent.
 }
-  claim is_tree(@activities)
+  claim is_tree(@activities) and gives_numbers_once(@activities)
+  claim every id, parent in @activities {
+    (every position in parent.retired { @given.has((id, position)) })
+      and every step in parent.steps {
+        if fixed_of(@activities, step) is some(position) { @given.has((id, position)) }
+      }
+  }
 
 pub fn parse(source: Str) -> Outline {
   claim if succeeds { result.activities.size > 0 and is_tree(result.activities) }
+  claim if succeeds { gives_numbers_once(result.activities) }
 
   var reader = Reader {}
   for index, line in source.lines() {
@@ -221,7 +244,8 @@ fn Reader.reserve(edit self, parent: OpenActivity, number: Str) -> Position {
   digits = number.strip_prefix(prefix) else fail @mistake(:wrong_parent)
   if digits.has('.') { fail @mistake(:wrong_parent) }
 
-  position = digits.parse_digits(10) else fail @mistake(:bad_position)
+  value = digits.parse_digits(10) else fail @mistake(:bad_position)
+  position = Position.of(value) else fail @mistake(:bad_position)
   if digits.starts_with("0") or position > max_position { fail @mistake(:bad_position) }
   if @given.has((parent.id, position)) { fail @mistake(:number_twice) }
   @given.add((parent.id, position))
