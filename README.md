@@ -5,14 +5,16 @@ Draws manufacturing activities on a diagonal, in the manner of IDEF0. Inputs ent
     stet build                                      # writes tmp/main
     tmp/main draw examples/pump.txt -o tmp/sheets   # then open tmp/sheets/A-0.svg in a browser
     tmp/main check examples/pump.txt                # lists the activities, and draws nothing
+    tmp/main number examples/pump.txt > tmp/b.txt   # prints the list with its numbers fixed
+    tmp/main changes examples/pump.txt tmp/b.txt    # lists what changed between two revisions
 
-Both commands print the differences. The example has two on purpose:
+`draw` and `check` print the differences. The example has two on purpose:
 
     D1 (line 19): The equipment "X-ray station" on detail sheet A2 isn't on its box.
     D2 (line 47): The rule "Label artwork" on box A4 disappears on its detail sheet.
     4 sheets, 2 differences
 
-The exit code is 0 if the sheets agree, 1 if they differ (they're still drawn), 2 if the list or the command line is wrong, and 3 if the output can't be written.
+Their exit code is 0 if the sheets agree, and 1 if they differ (they're still drawn). Any command exits with 2 if the list or the command line is wrong, and 3 if the output can't be written.
 
 ## The list
 
@@ -45,9 +47,46 @@ A step that both takes a name, in any role, and makes it, only passes it on, as 
 
 Each step is drawn after those that feed it. Steps that form a loop keep their order in the list, and the arrows that run backward are the feedback.
 
+## Fixed numbers
+
+    - Make catheter
+      retired: A2, A4
+      - [A1] Extrude
+      - [A3] Assemble
+        - [A3.2] Bond hub
+      - Leak test
+
+An activity may begin with its number, which it then keeps. Brackets that hold anything but a capital A followed by digits and dots stay in the title. When you remove a step, put its number on a `retired:` line under its parent, with no bullet, or a new step may be given it.
+
+Steps without a number count on from the highest fixed or retired position under their parent, in order of flow, so Leak test is A5. Boxes stay in order of flow, so numbers may skip or be out of order.
+
+A list is refused, with the line, unless:
+- The top activity's number, if given, is A0.
+- Any other fixed or retired number continues its parent's by one position, and that parent is the top or has a fixed number.
+- Each position, given or worked out, has at most nine digits and doesn't begin with 0.
+- No number is given twice, whether fixed or retired.
+
+`number FILE` prints the list with `[NUMBER] ` before each title that has no number, and every other byte as it was. That list draws the same sheets. It exits with 0, even if the list has differences. Send it to another file, since a shell's `>` would empty FILE before it's read.
+
+## What changed
+
+`changes OLD NEW` compares two lists, and writes no file. It prints lines like these, by number:
+
+    A2 retitled from "Test" to "Leak test"
+    A2 loses input "Tube"
+    A2 gains rule "SOP 7"
+    A3.1 removed "Trim"
+    A10 added "Dry resin"
+    Reissue: A-0, A0
+    Withdraw: A3
+
+Activities are matched by number alone, so a new step that reuses a number looks retitled. Fixing numbers before you edit, and retiring those that you remove, avoids that. Titles are compared exactly as shown. Arrows are compared with each list's own bundles expanded, and their names match as they would within one list.
+
+Reissue has each sheet whose file is new or differs in any byte, even just in a tag, so a sheet may be there though none of its activities changed. Withdraw has each sheet that only OLD has. Both lists are drawn afresh for this, so files that you drew earlier aren't looked at. The exit code is 0 if both lines say `none`, and otherwise 1. A wrong or unreadable list is named on standard error, and nothing is printed.
+
 ## The sheets
 
-`A-0.svg` shows the top activity, A0, alone. `A0.svg` shows its steps A1, A2 and so on, and `A2.svg` shows A2.1 and A2.2. A blue box links to its detail sheet, whose heading links back. Pointing at a line shows both of its ends. Lines fork and join on a curve, and a square crossing isn't a connection.
+`A-0.svg` shows the top activity, A0, alone. `A0.svg` shows its steps A1, A2 and so on, and `A2.svg` shows A2.1 and A2.2, unless the list fixes other numbers. A blue box links to its detail sheet, whose heading links back. Pointing at a line shows both of its ends. Lines fork and join on a curve, and a square crossing isn't a connection.
 
 | Difference | On the parent sheet | On the detail sheet |
 |-|-|-|
@@ -60,7 +99,7 @@ Drawing into a folder again removes the sheets that were drawn there before, inc
 
 ## What's proved and what's tested
 
-The proofs start from the activities, arrows and bundles that were read from the list, and stop before the SVG is written. They're about runs that finish. That the program doesn't stop on a valid list is only tested.
+The proofs start from the activities, numbers, arrows and bundles that were read from the list, and stop before the SVG is written. They're about runs that finish. That the program doesn't stop on a valid list is only tested.
 
 **Proved**
 - **Sides.** In the layout, every line meets its box on the side of its role, squarely and from outside. The boxes go down the diagonal, and don't overlap. Drawing the layout as SVG, with its curves and arrowheads, is only tested, and so is which edge of the sheet an outside arrow ends on.
@@ -68,8 +107,10 @@ The proofs start from the activities, arrows and bundles that were read from the
 - **Connections.** Each box has the arrows that its activity lists. The layout has a line from an output to every other box's arrow that takes it, and to no other box. The lines at a detail sheet's edge are for just the arrows that cross it, by the rules under "The list". That forks and joins suggest no other connection is only tested.
 - **Differences.** A detail sheet's findings are exactly the plain arrows that its box has and that don't cross its edge, and those that cross it and aren't on the box, role by role. If steps take a name that none of them makes without taking it, it enters at the edge, and is on the box or has a finding. The same goes for one that leaves, however many steps pass it on. Each arrow that disappears is given a stub. An arrow is chosen for a mark just if it has such a part, at the box for one that disappears and at the edge for either kind. A box is given a warning just if its detail sheet has findings. Placing and drawing the marks, their tags and sentences, the count on a box, the report and the exit code are only tested.
 - **Steps.** The activities form one tree, and ordering them changes nothing but the order of each one's steps. Just the activities that have steps get a detail sheet, with one box for each step. That the order follows the flow is only tested.
-- **References.** Counting boxes down from the top by an activity's number leads to that activity. Two activities never share a number, and none has two. A box has the number of its detail sheet, whose parent's number is that of the sheet with the box, and each sheet's file is named by its number. Putting those numbers in the headings, boxes and links is only tested.
-- **Files.** A file is only removed if it has been recognized as one of this program's sheets, and the recognizing is over before any is removed. A sheet is only written under its own name, and only if that's free. No other code changes a file. Recognizing a sheet, and telling it from a renamed copy, is only tested, and so is that every old sheet goes and every new one is written.
+- **References.** Following an activity's number down from the top, one position on each sheet, leads to that activity. Two activities never share a number, and none has two. A box has the number of its detail sheet, whose parent's number is that of the sheet with the box, and each sheet's file is named by its number. Putting those numbers in the headings, boxes and links is only tested.
+- **Fixed numbers.** A step's number is its parent's and one more position. That's its fixed position if it has one, and otherwise counts on from the highest fixed or retired one. No step has another's position under the same parent, or a retired one. Reading the numbers in brackets and on `retired:` lines is only tested, and so is refusing one that doesn't continue its parent's, or has too many digits.
+- **Sheets that changed.** Given both lists' drawn sheets, those chosen to reissue are just the ones that are new or differ in any byte, and those to withdraw are just the ones that are gone. Their order, printing them, the lines about activities and the exit code are only tested.
+- **Files.** A file is only removed if it has been recognized as one of this program's sheets, and the recognizing is over before any is removed. A sheet is only written under its own name, and only if that's free. No other code changes a file, and no command but `draw` does. Recognizing a sheet, and telling it from a renamed copy, is only tested, and so is that every old sheet goes and every new one is written.
 
 src/agreement.stet defines a right sheet for these proofs, and `stet prove --list-claims` prints every claim.
 
@@ -77,11 +118,12 @@ src/agreement.stet defines a right sheet for these proofs, and `stet prove --lis
 
 **Only tested**
 - Reading the list: indents, quotes, mistakes, and which spellings are one name, including where case counts.
-- test/read_back.py draws the example, some awkward lists and 120 random processes, reads the SVG files back, and compares them with a separate model, test/model.py. It checks:
+- test/read_back.py draws the example, some awkward lists and 120 random processes, half of them again with fixed and retired numbers, reads the SVG files back, and compares them with a separate model, test/model.py. It checks:
   - every word of the headings, boxes, labels, notes and reports, and every link
   - that each line joins the right ends on the right sides, and that following its ink leads nowhere else
   - that each label is beside its own arrow, and each ring, stub and tag is at the arrow that differs
   - that only an arrow in a loop runs backward, and that it goes over or under as it should
   - that no line runs through a box or a label, no text overlaps or leaves the page, and each line has its color in the key
+- What `number` prints, and that it draws the same sheets. test/revisions.py checks both on 40 random lists and a revision of each, and compares what `changes` prints with the model and with the files that `draw` writes.
 - Text is measured as Helvetica. Characters outside ASCII are estimated, and only a few of them are tested. A long word of unusually wide ones, such as Ш, í or ①, can stick out of its box.
 - Two runs into one folder take turns, and a run that's cut short never leaves old sheets beside new ones. It may leave only some of either, so draw again.
