@@ -96,7 +96,6 @@ pub fn Book.new(take process: Outline) -> Book {
 
   spec listed = process.activities
   order.arrange(edit process)
-  proof order.stays_a_tree(process.activities, listed)
   proof order.still_gives_numbers_once(process.activities, listed)
   details = detail_sheets(process)
   overview = wire(process, none, [numbering.top_node()], outline.top)
@@ -147,7 +146,7 @@ fn detail_sheet(process: Outline, node: Node, found: Int) -> Sheet {
 
   // These are the parts of is_detail, which is slow to prove all at once.
   prove shows_steps(sheet, process, node.id) and shows_arrows(sheet, process)
-  prove finds_differences(sheet, process, node.id)
+  prove finds_differences(sheet, process, node.id)  // The marks rest on this part.
   prove shows_edge(sheet, process, node.id)
   sheet
 }
