@@ -67,7 +67,7 @@ pub table Problem | message: Str {
   under_arrows    | "this is under a bullet of arrows: indent it less, or retitle that activity"
   uneven_indent   | "this activity doesn't line up with the steps before it"
   tab_indent      | "indent with plain spaces, and not with tabs"
-  unknown_line    | "begin the line with -, input:, rule:, output:, equipment:, retired: or bundle"
+  unknown_line    | "begin the line with -, input:, rule:, output:, equipment: or bundle"
   empty_name      | "a name is missing"
   bad_quotes      | "a quoted name needs a closing quote, and then a comma or the end of the line"
   control_char    | "the line has a control character"
