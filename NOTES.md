@@ -1,7 +1,8 @@
 # Notes
 
 ## Open questions about the spec
-- **Should `- retired: A3`, with a bullet, be refused?** The ticket's line has no bullet, so this one is an activity with that title, and retires nothing. Arrows may have a bullet, so it's an easy slip, though it shows as a box.
+- **Should `--only` go ahead when it would leave the sheet above its area wrong?** The ticket keeps that sheet as it is, but after a renumbering its box would lead to another activity (rule 3). If the box's arrows have changed, it would disagree with the new sheet unmarked, and if a difference has been mended, it would still mark it (rule 2). The rules outrank the ticket, so in those cases nothing is written, and the exit code is 3. The last case is the mildest, and could be a warning instead.
+- **Is a way to draw one sheet alone wanted?** When just a box on A0 has changed, the smallest area that has that sheet is nearly the whole folder.
 
 ## Rules that must always hold
 1. Every arrow meets the side that belongs to its role: inputs on the left, rules on top, outputs on the right and equipment at the bottom.
@@ -15,6 +16,8 @@
 9. An activity keeps its fixed number whatever else I edit, and no other is given that number or a retired one.
 10. The list that `number` prints draws the same sheets, byte for byte, as the list that it read.
 11. `changes` names just the sheets that differ, so any other needs no new approval.
+12. Each sheet that `--only` writes is, byte for byte, the one that a full `draw` of that list writes.
+13. `--only` never changes or removes a file outside its area.
 
 ## Other rules that a user would notice
 - A role may be written in the plural or with capitals, as a bullet (`- input: Parts`), or on several lines. `*` is a bullet too. An activity or arrows under a bullet of arrows are refused.
@@ -32,6 +35,7 @@
 - A number's digits are 0 to 9. `[A]`, `[a1]` and `[A 1]` stay in the title, while `[A1.]` and `[A.]` are wrong numbers. Invisible characters make no difference to a number.
 - Only the first brackets can be a number, and they need no space after them. A number with no title is refused. `- [A1] Output: final check` is an activity.
 - `retired:` may be written with capitals, or on several lines. Its numbers have no brackets or quotes.
+- A bullet before `retired:` is refused if all that follows looks like numbers, even wrong ones such as `A01`. `- retired: A3, old tooling` and `- retired: A3,` are activities.
 - If counting on passes nine digits, the mistake is on the first step, in order of flow, that has no number left. It's only found once the rest of the list has been read.
 - `changes` counts a change of role as a loss and a gain. A title that differs just in case, or in an invisible character of a word, is retitled.
 - There's a sheet for each activity that has steps, and an overview that shows the top activity alone.
@@ -46,5 +50,8 @@
 - A file counts as a sheet if it has a sheet's name, and the SVG description of the whole picture is "Drawn by Four Sided Process Sheets". A picture with a sheet inside it doesn't count, and nor does a link.
 - A sheet under its own name is removed even if it was edited, or came from another list.
 - The name that a sheet was drawn with is read from its boxes' ids, so retitling a sheet or a copy makes no difference. If an edit has removed the ids, or added another sheet's, the number in the SVG title decides. A file with neither is mine.
-- Nothing in the folder changes if a file of mine has a name that a sheet needs, or if a file with a sheet's name can't be read.
+- Nothing in the folder changes if a file of mine has a name that a sheet needs, or if a file with a sheet's name can't be read. With `--only`, that goes for the area's names, and the sheets above it have to be readable too.
+- `--only` checks the list first, and then its number. `A-0`, `a1` and `A01` aren't the numbers of activities. A missing folder is made, and gets just the area's sheets.
+- To `--only`, a box above the area is still the same activity if its title is the same, whatever the case. With a fixed number, and for A0, it may be retitled, unless either title has moved to or from another box on that sheet.
+- A sheet above the area isn't compared if it's missing, if the file is mine, or if an edit has removed all its boxes or their ids.
 - A write that fails may leave only some of the sheets.
