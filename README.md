@@ -65,6 +65,7 @@ A list is refused, with the line, unless:
 - Any other fixed or retired number continues its parent's by one position, and that parent is the top or has a fixed number.
 - Each position, given or worked out, has at most nine digits and doesn't begin with 0.
 - No number is given twice, whether fixed or retired.
+- No bullet's text is just `retired:` and numbers. `- Retired: old tooling` and `- [A1] retired: A3` are activities.
 
 `number FILE` prints the list with `[NUMBER] ` before each title that has no number, and every other byte as it was. That list draws the same sheets. It exits with 0, even if the list has differences. Send it to another file, since a shell's `>` would empty FILE before it's read.
 

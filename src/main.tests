@@ -639,3 +639,17 @@ test "changes names the first list that's wrong or can't be read, and prints not
       and unreadable.stderr.contains("\"bytes\"")
   })
 }
+
+test "a bullet before retired numbers is refused, and other titles aren't" with scenarios {
+  with_list("- Make pump\n  - [A1] Assemble\n  * Retired: A2, A3\n  - Test\n", () => {
+    expect run_command("check list") == CommandResult {
+      exit_code: 2,
+      stderr: "sheets: line 3: remove the bullet, so that this line retires its numbers\n",
+    }
+
+    write_file("list", "- Make pump\n  - Retired: old tooling\n  - [A1] retired: A3\n")
+    expect run_command("check list") == CommandResult {
+      stdout: "A0 Make pump\n  A2 Retired: old tooling\n  A1 retired: A3\n\n2 sheets, 0 differences\n",
+    }
+  })
+}

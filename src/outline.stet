@@ -76,6 +76,7 @@ pub table Problem | message: Str {
   circular_bundle | "this bundle is inside itself"
   loose_retired   | "retired numbers have to be indented below their parent"
   bad_retired     | "write retired numbers as \"retired: A3.1, A3.4\""
+  retired_bullet  | "remove the bullet, so that this line retires its numbers"
   top_number      | "the top activity's number has to be A0"
   loose_parent    | "give this number's parent a fixed number too"
   wrong_parent    | "a number has to continue its parent's by one position, as A3 does A0 and A3.2 does A3"
@@ -151,6 +152,10 @@ fn Reader.read_line(edit self, line: Str) {
     @add_arrows(spaces.size, role, names)
     if has_bullet { @arrows_bullet = spaces.size }
   } else if has_bullet {
+    if listed is some(numbers) and looks_retired(heading, numbers) {
+      fail @mistake(:retired_bullet)
+    }
+
     @add_activity(spaces.size, rest)
   } else if listed is some(numbers) and spelling.key(heading) == "retired" {
     @retire(spaces.size, numbers)
@@ -226,11 +231,19 @@ fn looks_like_number(text: Str) -> Bool {
   not positions.is_empty() and positions.bytes.all(byte => byte.is_digit() or byte == '.')
 }
 
+fn looks_retired(heading: Str, listed: Str) -> Bool {
+  retired_numbers(listed).all(number => looks_like_number(number))
+    and spelling.key(heading) == "retired"
+}
+
+fn retired_numbers(listed: Str) -> List<Text> {
+  listed.split(',').map(written => spelling.without_invisible(spelling.tidy(written)))
+}
+
 fn Reader.retire(edit self, indent: Int, listed: Str) {
   @close_to(indent)
   parent = @open.last() else fail @mistake(:loose_retired)
-  for written in listed.split(',') {
-    number = spelling.without_invisible(spelling.tidy(written))
+  for number in retired_numbers(listed) {
     if not looks_like_number(number) { fail @mistake(:bad_retired) }
 
     position = @reserve(parent, number)

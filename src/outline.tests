@@ -355,7 +355,7 @@ test "retired numbers belong to the activity that they're indented under" {
       retired: A9,\u{a0}A\u{200b}2 ,A4
       - [A3] Build
         Retired : A3.2
-        - retired: A3.1
+        - [A3.1] retired: A3.1
       retired: A1
       input: a9
     """).activities
@@ -378,6 +378,28 @@ test "a wrong retired number names its line" {
   expect refusal("- Top\n retired: {each("A0", "A01", "A1000000000")}") == (2, :bad_position)
   expect refusal("- Top\n retired: {each("", "A1,", "a1", "[A1]", "A1 A2", "1")}")
     == (2, :bad_retired)
+}
+
+test "a bullet before retired numbers is refused, however they're written" {
+  bullet = each("- ", "*\t", "\u{200b}-\u{a0} ")
+  text = each("retired: A3", "RETIRED :A2,\u{a0}A\u{200b}3 ", "re\u{ad}tired: A1.1", "retired: A01")
+  expect refusal("- Top\n {bullet}{text}") == (2, :retired_bullet)
+  expect refusal("{bullet}{text}") == (1, :retired_bullet)
+}
+
+test "any other title may begin with retired" {
+  title = each(
+    "Retired: old tooling",
+    "retired:",
+    "retired: A3,",
+    "retired: A3, old tooling",
+    "retired: A2 A3",
+    "retired: a3",
+    "retired A3",
+    "Retired steps: A3",
+  )
+
+  expect step_of(title) == (none, title)
 }
 
 test "the later line is the mistake if a number is given twice" {

@@ -17,7 +17,7 @@ test "the numbered list draws the same sheets, and has nothing left to number" (
 
 test "a number goes directly before its title, and every other byte stays" {
   start = each("- ", "*\t ", "\u{feff}- ", "\u{200b}-\u{ad}\u{a0}\u{200b} \u{3000}")
-  title = each("Top", "\u{200b}Top", "\u{fe0f}[A] Öl", "[A1", "retired: A1", "\u{301}", "- x")
+  title = each("Top", "\u{200b}Top", "\u{fe0f}[A] Öl", "[A1", "retired: jig", "\u{301}", "- x")
   end = each("", "\n", " \r\n\r\n", "\r", "\n# - Step\n")
   expect numbered("{start}{title}{end}") == "{start}[A0] {title}{end}"
   expect pages_of("{start}[A0] {title}{end}") == pages_of("{start}{title}{end}")
