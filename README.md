@@ -98,6 +98,12 @@ Each has a tag such as D2, and is explained below both diagrams.
 
 Drawing into a folder again removes the sheets that were drawn there before, including any edits to them, since activities may have been renumbered. Other files and links are kept, and so is a sheet under any name but the one that it was drawn with, such as a copy of `A2.svg` named `A2.2027.svg`. A copy's links still lead to the folder's current sheets, which may have been renumbered. If a new sheet needs the name of a file that's kept, nothing changes, and draw names the file and exits with 3. Another list's sheets are removed too, so give each list a folder of its own.
 
+## Drawing one area
+
+`draw FILE -o FOLDER --only A3` draws just sheet A3 and the sheets below it, at any depth. The area A1 takes in A1.2 but not A10, and the area A0 is every sheet but A-0. The area's old sheets are replaced, or removed if the list no longer has them. The folder's other sheets stay as they are, with any stamps, even if the list has changed there too. `changes` says which need drawing again.
+
+The report and the exit code cover just the differences between the area's sheets and their own boxes. Tags are those of a full `draw`, so a kept sheet may have an older tag for a difference. Write the number as `check` prints it. If it isn't that of an activity with steps, or the list has a mistake anywhere, nothing is written and the exit code is 2.
+
 ## What's proved and what's tested
 
 The proofs start from the activities, numbers, arrows and bundles that were read from the list, and stop before the SVG is written. They're about runs that finish. That the program doesn't stop on a valid list is only tested.

@@ -1,6 +1,7 @@
 // Divides a process into sheets, and finds where they disagree.
 part agreement, proofs/book
 
+import ./area { Area }
 import ./arrows { Arrow, Role }
 import ./balance { Difference }
 import ./numbering { Node }
@@ -260,4 +261,6 @@ pub fn Book.findings_below(self, box: Node) -> List<Finding> {
 
 pub fn Book.activity(self, node: Node) -> read Activity { @process.activities[node.id] }
 
-pub fn Book.difference_count(self) -> Int { @details.map((_, sheet) => sheet.findings.size).sum() }
+pub fn Book.difference_count(self, area: Area) -> Int {
+  @details.map((_, sheet) => if area.has(sheet.number()) { sheet.findings.size } else { 0 }).sum()
+}

@@ -1,15 +1,16 @@
 // Saves the sheets in a folder that may also hold older sheets, and files of the user's own.
 import html
 import io
+import ./area { Area }
 import ./book { overview_number }
 import ./page { Page, signature }
 
 // A file of the user's has the name that a sheet needs.
 pub data InTheWay { file_name: Text }
 
-// All the old sheets go before any new one is written. Activities may have been renumbered, so a
-// run that stopped halfway would otherwise leave links that lead to the wrong activity.
-pub fn replace_sheets(path: Path, pages: [Page]) {
+// All the area's old sheets go before any new one is written. Activities may have been renumbered,
+// so a run that stopped halfway would otherwise leave links that lead to the wrong activity.
+pub fn replace_sheets(path: Path, area: Area, pages: [Page]) {
   claim before io.Folder.remove(_, removed, _) { is_own_sheet(name: removed) returned true }
   claim never uses files except [
     files.read,
@@ -31,7 +32,7 @@ pub fn replace_sheets(path: Path, pages: [Page]) {
   _lock = folder.lock()
   var old_sheets = Set<Text>()
   for name in folder.list_names() {
-    if is_own_sheet(folder, name) { old_sheets.add(name) }
+    if area.has_file(name) and is_own_sheet(folder, name) { old_sheets.add(name) }
   }
 
   for page in pages {

@@ -2,6 +2,7 @@
 import cli
 import io
 import system
+import ./area { Area }
 import ./book { Book }
 import ./changes
 import ./folder
@@ -26,10 +27,11 @@ type Command =
 
 data Draw {
   out: cli.File,  // the folder for the sheets
+  only: Text?,    // draw just this activity's sheet, and those below it
 }
 
 Command is cli.Cli
-Draw is cli.Cli { out as "-o --out FOLDER" }
+Draw is cli.Cli { out as "-o --out FOLDER", only as "--only NUMBER" }
 
 data Stop { exit_code: u8, message: Text }
 
@@ -54,17 +56,29 @@ fn parse_book(source: Str) -> Book {
 
 fn describe(mistake: outline.Mistake) -> Text { "line {mistake.line}: {mistake.problem.message}" }
 
-fn save_sheets(sheets: Book, out: Path) {
-  folder.replace_sheets(out, page.render_all(sheets)) catch folder.InTheWay(found) {
+fn chosen_area(sheets: Book, only: Text?) -> Area {
+  number = only else return :whole
+  area.find(sheets, number) else fail Stop {
+    exit_code: bad_input,
+    message: "\"{number}\" isn't the number of an activity that has steps",
+  }
+}
+
+fn save_sheets(sheets: Book, chosen: Area, out: Path) {
+  folder.replace_sheets(
+    out,
+    chosen,
+    page.render_area(sheets, chosen),
+  ) catch folder.InTheWay(found) {
     message =
       "the folder's {found.file_name} isn't a sheet from this program, so nothing was written"
     fail Stop { exit_code: lost_output, message }
   }
 }
 
-fn print_report(sheets: Book, preface: Str) -> u8 {
-  io.write_stdout(preface + report.differences(sheets))
-  if sheets.difference_count() > 0 { sheets_differ } else { 0 }
+fn print_report(sheets: Book, chosen: Area, preface: Str) -> u8 {
+  io.write_stdout(preface + report.differences(sheets, chosen))
+  if sheets.difference_count(chosen) > 0 { sheets_differ } else { 0 }
 }
 
 fn print_changes(old_book: Book, new_book: Book) -> u8 {
@@ -79,12 +93,13 @@ fn run(command: Command) -> u8 {
   match command {
     :check(file) => {
       sheets = read_book(file.path())
-      print_report(sheets, "{report.index(sheets)}\n")
+      print_report(sheets, :whole, "{report.index(sheets)}\n")
     }
     :draw(file, options) => {
       sheets = read_book(file.path())
-      save_sheets(sheets, options.out.path())
-      print_report(sheets, "")
+      chosen = chosen_area(sheets, options.only)
+      save_sheets(sheets, chosen, options.out.path())
+      print_report(sheets, chosen, "")
     }
     :number(file) => {
       source = read_list(file.path())

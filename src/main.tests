@@ -653,3 +653,120 @@ test "a bullet before retired numbers is refused, and other titles aren't" with 
     }
   })
 }
+
+const pump = """
+  - Make pump
+    input: Parts
+    output: Packed pump
+    - [A1] Assemble
+      input: Parts
+      output: Pump
+      - [A1.2] Fit seal
+        input: Parts
+        output: Pump
+        - Press seal
+          input: Parts
+          output: Pump
+          equipment: Press
+    - [A10] Test
+      input: Pump
+      output: Tested pump
+      - Run
+        input: Pump
+        rule: Test limits
+        output: Tested pump
+    - [A2] Pack
+      input: Tested pump
+      output: Packed pump
+      - Seal pouch
+        input: Tested pump
+        output: Packed pump
+    - [A3] Clean line
+
+  """
+
+const pump_sheets = ["A-0", "A0", "A1", "A1.2", "A10", "A2"]
+
+test "only reports its area's differences, with the tags of a full draw" with scenarios {
+  with_list(pump, () => {
+    d1 = "D1 (line 7): The equipment \"Press\" on detail sheet A1.2 isn't on its box.\n"
+    d2 = "D2 (line 14): The rule \"Test limits\" on detail sheet A10 isn't on its box.\n"
+    expect run_command("draw list -o out")
+      == CommandResult { exit_code: 1, stdout: "{d1}{d2}6 sheets, 2 differences\n" }
+
+    write_file("list", pump.replace("Press seal", "Press and check seal"))
+    expect run_command("draw list -o out --only A1")
+      == CommandResult { exit_code: 1, stdout: "{d1}2 sheets, 1 difference\n" }
+    expect run_command("draw list -o out --only A10")
+      == CommandResult { exit_code: 1, stdout: "{d2}1 sheet, 1 difference\n" }
+    expect run_command("draw list -o out --only A2")
+      == CommandResult { stdout: "1 sheet, 0 differences\n" }
+    expect run_command("draw list -o out --only A0")
+      == CommandResult { exit_code: 1, stdout: "{d1}{d2}5 sheets, 2 differences\n" }
+  })
+}
+
+fn pump_files(folder_name: Str) -> List<Text?> {
+  pump_sheets.map(number => read_file("{folder_name}/{number}.svg"))
+}
+
+// Draws the pump's list, stamps every sheet, and returns their files.
+fn draw_and_stamp() -> List<Text?> {
+  expect run_command("draw list -o out").exit_code == 1
+  for number in pump_sheets {
+    svg = read_file("out/{number}.svg") else panic("it was drawn")
+    write_file("out/{number}.svg", svg.replace("</svg>", "<text>Approved</text></svg>"))
+  }
+
+  pump_files("out")
+}
+
+test "only replaces and removes its area's sheets, and keeps the other stamps" with scenarios {
+  with_list(pump, () => {
+    stamped = draw_and_stamp()
+    approved = read_file("out/A1.2.svg") else panic("Fit seal has a sheet")
+    write_file("out/A1.2.2027.svg", approved)
+    write_file("list", "- Make pump\n - [A1] Assemble\n  input: Parts\n  output: Pump\n  - Glue")
+    expect run_command("draw list -o out --only A1").exit_code == 1
+    expect run_command("draw list -o full").exit_code == 1
+
+    expect pump_files("out") == stamped[..2] + [read_file("full/A1.svg"), none] + stamped[4..]
+    expect read_file("out/A1.2.2027.svg") == approved
+  })
+}
+
+test "only writes nothing for a number that has no sheet, or a wrong list" with scenarios {
+  with_list(pump, () => {
+    stamped = draw_and_stamp()
+    for number in ["A3", "A1.2.1", "A7", "A-0", "a1", "A01", "A1.", "A", "A1.svg"] {
+      expect run_command("draw list -o out --only {number}") == CommandResult {
+        exit_code: 2,
+        stderr: "sheets: \"{number}\" isn't the number of an activity that has steps\n",
+      }
+    }
+
+    write_file("list", "{pump}    input:")
+    expect run_command("draw list -o out --only A1")
+      == CommandResult { exit_code: 2, stderr: "sheets: line 28: a name is missing\n" }
+    expect pump_files("out") == stamped
+  })
+}
+
+test "two runs that draw areas of one folder take turns" with scenarios {
+  with_list(pump, () => {
+    _ = draw_and_stamp()
+    write_file("other", pump.replace("Press seal", "Glue seal"))
+    check_concurrent("draw list -o out --only A1", "draw other -o out --only A1.2")
+  })
+}
+
+test "an area's run that's cut short keeps the other stamps" with scenarios {
+  with_list(pump, () => {
+    stamped = draw_and_stamp()
+    simulate(() => { _ = run_command("draw list -o out --only A1") })
+
+    left = pump_files("out")
+    expect left[..2] == stamped[..2] and left[4..] == stamped[4..]
+    expect Set.of(left[2..4].filter_map(svg => svg?.contains("Approved"))).size <= 1
+  })
+}

@@ -1,5 +1,6 @@
 // Puts a diagram on a page, under its heading.
 import markup
+import ./area { Area }
 import ./book { Book, Sheet, file_name, overview_number }
 import ./diagram { Diagram }
 import ./drawing { Ink, link_color }
@@ -32,6 +33,15 @@ pub fn render_all(book: Book) -> List<Page> {
   claim every page in result { page.file_name == "{page.number}.svg" }
 
   [render(book, book.overview)] + book.details.map((_, sheet) => render(book, sheet))
+}
+
+pub fn render_area(book: Book, area: Area) -> List<Page> {
+  if area is :whole { return render_all(book) }
+  book.details.filter_map((_, sheet) => if area.has(sheet.number()) {
+    render(book, sheet)
+  } else {
+    none
+  })
 }
 
 fn render(book: Book, sheet: Sheet) -> Page {

@@ -1,5 +1,6 @@
 // The text that the commands print.
-import ./book { Book }
+import ./area { Area }
+import ./book { Book, overview_number }
 import ./changes { SheetChanges }
 import ./numbering
 import ./outline
@@ -25,16 +26,18 @@ pub fn numbered_list(book: Book, source: Str) -> Text {
   lines.join("\n")
 }
 
-pub fn differences(book: Book) -> Text {
-  var text = ""
+pub fn differences(book: Book, area: Area) -> Text {
+  var text = "", sheet_count = if area.has(overview_number) { 1 } else { 0 }
   for id, sheet in book.details {
+    if not area.has(sheet.number()) { continue }
+    sheet_count += 1
     for _, finding in sheet.findings {
       text.add("{finding.tag} (line {book.process.activities[id].line}): {finding.sentence}\n")
     }
   }
 
-  sheets = (book.details.size + 1).with_noun("sheet", "sheets")
-  text + "{sheets}, {book.difference_count().with_noun("difference", "differences")}\n"
+  sheets = sheet_count.with_noun("sheet", "sheets")
+  text + "{sheets}, {book.difference_count(area).with_noun("difference", "differences")}\n"
 }
 
 pub fn revision(activity_lines: [Text], sheets: SheetChanges) -> Text {

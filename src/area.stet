@@ -1,0 +1,28 @@
+// The sheets that a run draws: all of them, or one activity's and those below it.
+import ./book { Book, overview_number }
+
+pub type Area = whole | under(Text)
+
+// Returns none unless this is the number of an activity that has steps.
+pub fn find(book: Book, number: Str) -> Area? {
+  if book.details.any((_, sheet) => sheet.number() == number) { :under(number) } else { none }
+}
+
+// This goes by the number alone, since an old sheet's activity may no longer be in the list.
+pub fn Area.has(self, sheet_number: Str) -> Bool {
+  match self {
+    :whole => true
+    :under(top) if top == "A0" => sheet_number != overview_number
+    :under(top) => sheet_number == top or sheet_number.starts_with("{top}.")
+  }
+}
+
+pub fn Area.has_file(self, file_name: Str) -> Bool {
+  file_name.strip_suffix(".svg") is some(number) and @has(number)
+}
+
+const numbers = ["A-0", "A0", "A1", "A1.2", "A1.2.1", "A1.20", "A10", "A10.1", "A2.1"]
+
+expect numbers.filter(number => Area.under("A1").has(number)) == ["A1", "A1.2", "A1.2.1", "A1.20"]
+expect numbers.filter(number => Area.under("A1.2").has(number)) == ["A1.2", "A1.2.1"]
+expect numbers.filter(number => not Area.under("A0").has(number)) == ["A-0"]
