@@ -1,6 +1,7 @@
 // Saves the sheets in a folder that may also hold older sheets, and files of the user's own.
 import html
 import io
+import ./above { Above, Clash }
 import ./area { Area }
 import ./book { overview_number }
 import ./page { Page, signature }
@@ -8,9 +9,12 @@ import ./page { Page, signature }
 // A file of the user's has the name that a sheet needs.
 pub data InTheWay { file_name: Text }
 
+// A sheet above the area would be wrong about the new ones.
+pub data OutOfDate { sheet: Text, box: Text, clash: Clash }
+
 // All the area's old sheets go before any new one is written. Activities may have been renumbered,
 // so a run that stopped halfway would otherwise leave links that lead to the wrong activity.
-pub fn replace_sheets(path: Path, area: Area, pages: [Page]) {
+pub fn replace_sheets(path: Path, area: Area, pages: [Page], above_area: [Above] = []) {
   claim before io.Folder.remove(_, removed, _) { is_own_sheet(name: removed) returned true }
   claim never uses files except [
     files.read,
@@ -30,6 +34,8 @@ pub fn replace_sheets(path: Path, area: Area, pages: [Page]) {
 
   folder = io.Folder.open_or_create(path)
   _lock = folder.lock()
+  for sheet in above_area { check_kept(folder, sheet) }
+
   var old_sheets = Set<Text>()
   for name in folder.list_names() {
     if area.has_file(name) and is_own_sheet(folder, name) { old_sheets.add(name) }
@@ -43,6 +49,14 @@ pub fn replace_sheets(path: Path, area: Area, pages: [Page]) {
 
   for name in old_sheets { folder.remove(name) }
   for page in pages { folder.save_new(page.file_name, page.svg) }
+}
+
+fn check_kept(folder: io.Folder, sheet: Above) {
+  name = sheet.page.file_name
+  if is_own_sheet(folder, name)
+      and sheet.clash_with(folder.read(name).utf8_lossy()) is some(clash) {
+    fail OutOfDate { sheet: sheet.page.number, box: sheet.box, clash }
+  }
 }
 
 // A link is always the user's, wherever it leads, and so is a sheet that they've given another

@@ -2,8 +2,9 @@
 import cli
 import io
 import system
+import ./above
 import ./area { Area }
-import ./book { Book }
+import ./book { Book, file_name, overview_number }
 import ./changes
 import ./folder
 import ./numbering
@@ -65,15 +66,28 @@ fn chosen_area(sheets: Book, only: Text?) -> Area {
 }
 
 fn save_sheets(sheets: Book, chosen: Area, out: Path) {
+  pages = page.render_area(sheets, chosen)
   folder.replace_sheets(
     out,
     chosen,
-    page.render_area(sheets, chosen),
+    pages,
+    above.sheets(sheets, chosen),
   ) catch folder.InTheWay(found) {
     message =
       "the folder's {found.file_name} isn't a sheet from this program, so nothing was written"
     fail Stop { exit_code: lost_output, message }
   }
+}
+
+fn describe_clash(found: folder.OutOfDate) -> Text {
+  remedy = if found.sheet == overview_number {
+    "leave out --only"
+  } else {
+    "use --only {found.sheet}"
+  }
+
+  "the folder's {file_name(found.sheet)} {found.clash.message} box {found.box}, "
+    + "so nothing was written: {remedy} to draw that sheet too"
 }
 
 fn print_report(sheets: Book, chosen: Area, preface: Str) -> u8 {
@@ -117,6 +131,8 @@ fn main() -> u8 {
       Stop(stop) => io.report(stop.exit_code, "sheets: {system.unquoted_line(stop.message)}")
       outline.Mistake(mistake) =>
         io.report(bad_input, "sheets: {system.unquoted_line(describe(mistake))}")
+      folder.OutOfDate(found) =>
+        io.report(lost_output, "sheets: {system.unquoted_line(describe_clash(found))}")
       io.Error(failure) => io.report(lost_output, "sheets: {failure}")
     }
   }

@@ -770,3 +770,35 @@ test "an area's run that's cut short keeps the other stamps" with scenarios {
     expect Set.of(left[2..4].filter_map(svg => svg?.contains("Approved"))).size <= 1
   })
 }
+
+test "only writes nothing if a kept box would lead to another activity" with scenarios {
+  with_list(nested, () => {
+    expect run_command("draw list -o out").exit_code == 0
+    before = pump_files("out")
+    write_file("list", "- Make\n  - Cut\n    - Saw\n  - Build\n    - Glue\n")
+    expect run_command("draw list -o out --only A1") == CommandResult {
+      exit_code: 3,
+      stderr: "sheets: the folder's A0.svg has another title on box A1, so nothing was written: "
+        + "use --only A0 to draw that sheet too\n",
+    }
+
+    expect run_command("draw list -o out --only A2").stderr.contains("A0.svg doesn't have box A2")
+    expect pump_files("out") == before
+    expect run_command("draw list -o out --only A0").exit_code == 0
+  })
+}
+
+test "only goes ahead if there's no sheet above to compare with" with scenarios {
+  with_list(nested, () => {
+    done = CommandResult { stdout: "1 sheet, 0 differences\n" }
+    expect run_command("draw list -o out --only A1") == done
+    expect read_file("out/A0.svg") is none and read_file("out/A1.svg") is not none
+
+    mine = "<svg><g class=\"box\" id=\"A1\"><text>Mine</text></g></svg>"
+    flattened = "<svg><title>A0 · Make</title><desc>{page.signature}</desc><path/></svg>"
+    for svg in [mine, flattened] {
+      write_file("out/A0.svg", svg)
+      expect run_command("draw list -o out --only A1") == done and read_file("out/A0.svg") == svg
+    }
+  })
+}

@@ -44,7 +44,7 @@ pub fn render_area(book: Book, area: Area) -> List<Page> {
   })
 }
 
-fn render(book: Book, sheet: Sheet) -> Page {
+pub fn render(book: Book, sheet: Sheet) -> Page {
   claim result.file_name == "{sheet.number()}.svg" and result.number == sheet.number()
 
   diagram = Diagram.new(book, sheet)

@@ -1,0 +1,49 @@
+// The sheets above an area aren't drawn with it, so the ones in the folder may be from an older
+// list. This finds out whether they'd still be right about the area's new sheets.
+import ./area { Area }
+import ./book { Book, Sheet }
+import ./outline
+import ./page { Page }
+import ./shown { Shown }
+
+// A sheet as it would be drawn now, and its box that leads down to the area.
+pub data Above { page: Page, box: Text, is_fixed: Bool }
+
+pub table Clash  | message: Str {
+  no_box         | "doesn't have"
+  other_activity | "has another title on"
+}
+
+// Returns them from the overview down.
+pub fn sheets(book: Book, area: Area) -> List<Above> {
+  :under(top) = area else return []
+  var found = List<Above>(), sheet: read Sheet = book.overview
+  while sheet.boxes.first_where(box => Area.under(box.number()).has(top)) is some(box) {
+    is_fixed = box.id == outline.top or book.activity(box).fixed is not none
+    found.push(Above { page: page.render(book, sheet), box: box.number(), is_fixed })
+    sheet = book.details[box.id]
+  }
+
+  found
+}
+
+// Both files are read in the same way, so one that's up to date never clashes.
+pub fn Above.clash_with(self, kept_svg: Str) -> Clash? {
+  (kept, now) = (Shown.new(kept_svg), Shown.new(@page.svg))
+  if kept.titles.is_empty() { return none }  // An edit has left no boxes to compare.
+  if not kept.titles.has(@box) { return :no_box }
+  if not @is_same_activity(kept, now) { return :other_activity }
+  none
+}
+
+// Without a fixed number, a new title can't be told from a new activity. With one, a title that has
+// moved shows that the steps were renumbered before their numbers were fixed.
+fn Above.is_same_activity(self, kept: Shown, now: Shown) -> Bool {
+  kept.titles[@box] == now.titles[@box]
+    or (@is_fixed and not has_moved(@box, kept, now) and not has_moved(@box, now, kept))
+}
+
+// Whether a box's title on one sheet is, on the other, new to some box.
+fn has_moved(box: Text, from: Shown, to: Shown) -> Bool {
+  to.titles.any((other, title) => title == from.titles[box] and from.titles.get(other) != title)
+}
