@@ -6,12 +6,15 @@ import ./outline
 import ./page { Page }
 import ./shown { Shown }
 
-// A sheet as it would be drawn now, and its box that leads down to the area.
-pub data Above { page: Page, box: Text, is_fixed: Bool }
+// A sheet as it would be drawn now, and its box that leads down to the area. `is_parent` says
+// whether that's the box of the area's own top sheet.
+pub data Above { page: Page, box: Text, is_fixed: Bool, is_parent: Bool }
 
 pub table Clash  | message: Str {
   no_box         | "doesn't have"
   other_activity | "has another title on"
+  other_arrows   | "has other arrows on"
+  old_mark       | "marks a difference that's been mended at"
 }
 
 // Returns them from the overview down.
@@ -20,7 +23,8 @@ pub fn sheets(book: Book, area: Area) -> List<Above> {
   var found = List<Above>(), sheet: read Sheet = book.overview
   while sheet.boxes.first_where(box => Area.under(box.number()).has(top)) is some(box) {
     is_fixed = box.id == outline.top or book.activity(box).fixed is not none
-    found.push(Above { page: page.render(book, sheet), box: box.number(), is_fixed })
+    is_parent = box.number() == top
+    found.push(Above { page: page.render(book, sheet), box: box.number(), is_fixed, is_parent })
     sheet = book.details[box.id]
   }
 
@@ -33,6 +37,11 @@ pub fn Above.clash_with(self, kept_svg: Str) -> Clash? {
   if kept.titles.is_empty() { return none }  // An edit has left no boxes to compare.
   if not kept.titles.has(@box) { return :no_box }
   if not @is_same_activity(kept, now) { return :other_activity }
+  if not @is_parent { return none }
+  if kept.arrows_on(@box) != now.arrows_on(@box) { return :other_arrows }
+
+  // A new difference doesn't clash, since it's marked on the area's own sheet.
+  if not now.marked_on(@box).has_all(kept.marked_on(@box)) { return :old_mark }
   none
 }
 

@@ -43,3 +43,56 @@ test "changes inside an area, and to other boxes, don't clash" {
   expect clash("- Make\n{cut}{pack}", "- Make\n - Cut\n  - Shear\n - Ship\n - Bill", "A1") is none
   expect clash("- Make\n - Cut", "- Make\n{cut}", "A1") is none
 }
+
+// A list whose step A1 has these arrows on its box, and those on its one step.
+fn with_arrows(on_box: Str, on_step: Str, bundles: Str = "") -> Text {
+  "- Make\n - Cut\n  {on_box}\n  - Saw\n   {on_step}\n   - Mark\n - Pack\n{bundles}"
+}
+
+fn agreeing(arrows: Str, bundles: Str = "") -> Text { with_arrows(arrows, arrows, bundles) }
+
+test "a box whose arrows have changed clashes with its own sheet, and not with those below" {
+  was = agreeing("input: Tube 5 mm, DC → AC")
+  changed = each(
+    "input: Tube 5 mm",
+    "rule: Tube 5 mm, DC → AC",
+    "input: Tube 5 Mm, DC → AC",
+    "input: Tube 5 mm, DC → DC",
+  )
+  expect clash(was, agreeing(changed), "A1") == ("A0", :other_arrows)
+  expect clash(agreeing(changed), was, "A1") == ("A0", :other_arrows)
+  expect clash(was, with_arrows(changed, "input: Tube 5 mm, DC → AC"), "A1.1") is none
+}
+
+test "a box's arrows are compared with each sheet's own bundles expanded" {
+  was = agreeing("input: Kit", "bundle Kit: Tube, Small\nbundle Small: Nut, Bolt")
+  expect clash(was, agreeing("input: BOLT, nut, Tube"), "A1") is none
+  expect clash(was, agreeing("input: Kit"), "A1") == ("A0", :other_arrows)
+  expect clash(was, was.replace("Bolt", "Screw"), "A1") == ("A0", :other_arrows)
+}
+
+test "a box's arrows are the same wherever they come from" {
+  was = agreeing("input: Tube")
+  expect clash(was, "{was} - Extrude\n  output: Tube".replace("Cut", "[A1] Cut"), "A1") is none
+}
+
+test "a difference may appear or change its tag, but a kept mark has to stay true" {
+  right = agreeing("input: Tube")
+  wrong = with_arrows("input: Tube", each("", "input: Tube, Glue", "rule: Tube"))
+  expect clash(right, wrong, "A1") is none
+  expect clash(wrong, wrong.replace("Make", "Make\n rule: Plan").replace("Tube", "TUBE"), "A1")
+    is none
+  expect clash(wrong, right, "A1") == ("A0", :old_mark)
+}
+
+test "the top activity's arrows are on the overview" {
+  expect clash("- Make\n - Cut", "- Make\n rule: Plan\n - Cut", "A0") == ("A-0", :other_arrows)
+}
+
+test "sheets that are up to date never clash, whatever the names are" (first: Text, second: Text) {
+  name = "{first}{each("", " + ", " = ", " → ", " → A1 rule: ", ": ")}{second}"
+  source =
+    with_arrows("input: Kit, {name}", "rule: {name}", "bundle Kit: {name}, x").replace("Cut", name)
+  _ = outline.parse(source) catch _ { return }
+  expect clash(source, source, "A1") is none
+}

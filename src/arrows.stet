@@ -1,4 +1,5 @@
 // What an activity consumes, obeys, produces and is performed by.
+import ./spelling
 
 pub table Role | plural: Str | with_article: Str {
   input        | "inputs"    | "an input"
@@ -8,3 +9,6 @@ pub table Role | plural: Str | with_article: Str {
 }
 
 pub data Arrow { role: Role, name: Text }
+
+// Arrows from two lists are the same if these are equal.
+pub fn Arrow.keyed(self) -> Arrow { Arrow { role: @role, name: spelling.key(@name) } }

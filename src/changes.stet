@@ -4,7 +4,6 @@ import ./book { Book }
 import ./numbering { Node }
 import ./outline { Position }
 import ./page { Page }
-import ./spelling
 
 // The numbers of the sheets that need approving again, and of those that are gone.
 pub data SheetChanges { reissue: List<Text>, withdraw: List<Text> }
@@ -92,11 +91,9 @@ fn plain_arrows(book: Book, node: Node) -> Set<Arrow> {
 // A list has one spelling of each name, but the other's may differ, so names are matched by their
 // keys. A key is slow to make, and most arrows are spelled alike, so those are set aside first.
 fn unmatched(arrows: Set<Arrow>, others: Set<Arrow>) -> List<Arrow> {
-  respelled = Set.of(others.difference(arrows).map(other => keyed(other)))
+  respelled = Set.of(others.difference(arrows).map(other => other.keyed()))
   arrows.difference(others)
     .keys()
-    .filter(arrow => not respelled.has(keyed(arrow)))
+    .filter(arrow => not respelled.has(arrow.keyed()))
     .sorted_by(arrow => (Int(arrow.role), arrow.name[..]))
 }
-
-fn keyed(arrow: Arrow) -> Arrow { Arrow { role: arrow.role, name: spelling.key(arrow.name) } }

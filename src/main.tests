@@ -802,3 +802,26 @@ test "only goes ahead if there's no sheet above to compare with" with scenarios 
     }
   })
 }
+
+test "only writes nothing if the kept parent box would disagree with its sheet" with scenarios {
+  with_list(pump, () => {
+    stamped = draw_and_stamp()
+    write_file("list", pump.replace("Parts", "Castings"))
+    expect run_command("draw list -o out --only A0") == CommandResult {
+      exit_code: 3,
+      stderr: "sheets: the folder's A-0.svg has other arrows on box A0, so nothing was written: "
+        + "leave out --only to draw that sheet too\n",
+    }
+
+    write_file("list", pump.replace("equipment: Press", ""))
+    expect run_command("draw list -o out --only A1.2") == CommandResult {
+      exit_code: 3,
+      stderr: "sheets: the folder's A1.svg marks a difference that's been mended at box A1.2, "
+        + "so nothing was written: use --only A1 to draw that sheet too\n",
+    }
+
+    expect pump_files("out") == stamped
+    expect run_command("draw list -o out --only A1")
+      == CommandResult { stdout: "2 sheets, 0 differences\n" }
+  })
+}

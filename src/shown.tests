@@ -3,9 +3,13 @@ import ./outline
 import ./page
 
 const source = """
+  bundle Kit: Nut, Bolt
   - Make
     - [A7] Cut <R&D> "tube" to the length that the drawing gives
+      input: Kit, DC → AC
       - Saw
+        input: Nut, DC → AC
+        rule: Plan
     - Pack
   """
 
@@ -16,13 +20,23 @@ test "a title is read whole, however it's wrapped" {
     == ["cut <r&d> \"tube\" to the length that the drawing gives", "pack"]
 }
 
+test "a box's arrows and marks are read from the tooltips and the notes" {
+  shown = Shown.new(drawn())
+  expect shown.arrows_on("A7")
+    == Set.of(["nut", "bolt", "dc → ac"].map(name => Arrow { role: :input, name }))
+  expect shown.marked_on("A7").keys() == ["the input \"bolt\"", "the rule \"plan\""]
+  expect shown.arrows_on("A8").is_empty() and shown.marked_on("A8").is_empty()
+}
+
 test "stamps and an editor's way of writing make no difference" {
   svg = drawn()
   edited = each(
     svg.replace("</svg>", "<g><text>Approved</text></g></svg>"),
     svg.replace("</g></g>", "</g><text>Approved</text></g>"),
     svg.replace("><", ">\n  <").replace("<g ", "<g\n   style=\"opacity:1\" "),
-    svg.replace("stroke-width=\"2\"/>", "stroke-width=\"2\"></rect>").replace("<path", "<rect"),
+    svg
+      .replace("stroke-width=\"2\"/>", "stroke-width=\"2\"></rect>")
+      .replace("</rect><polygon", "</path><polygon"),
     svg.replace(">Pack<", "><tspan>Pa</tspan><!-- kerned --><tspan>ck</tspan><"),
     svg.replace("&quot;", "\"").replace("&#39;", "'"),
   )
