@@ -154,3 +154,37 @@ def changes(old_process, old, new_process, new):
             lines += [f'{number} {verb} {role} "{name}"' for verb, arrows in [("loses", had - has), ("gains", has - had)]
                       for role in ROLES for its_role, name in sorted(arrows) if its_role == role]
     return lines
+
+
+def boxes_down_to(number):
+    """The sheet and the box at each level, from the overview down to an activity."""
+    positions = [] if number == "A0" else number.split(".")
+    numbers = ["A-0", "A0"] + [".".join(positions[:size + 1]) for size in range(len(positions))]
+    return list(zip(numbers, numbers[1:]))
+
+
+def in_area(area, number):
+    return number != "A-0" and area in [box for _, box in boxes_down_to(number)]
+
+
+def wrong_sheet_above(area, old_process, old, new_process, new):
+    """The highest of the old list's sheets that would be wrong about the new list's area, if any.
+    Activities are given by number, and no two in a list have the same title.
+    """
+    def titles(activities, sheet):
+        return {activity["title"] for number, activity in activities.items() if boxes_down_to(number)[-1][0] == sheet}
+
+    for sheet, box in boxes_down_to(area):
+        if not titles(old, sheet):
+            continue
+        if box not in old:
+            return sheet
+        was, now = old[box], new[box]
+        has_moved = was["title"] in titles(new, sheet) or now["title"] in titles(old, sheet)
+        if was["title"] != now["title"] and (has_moved or not (now["fixed"] or box == "A0")):
+            return sheet
+        if box == area and old_process.plain(was["arrows"]) != new_process.plain(now["arrows"]):
+            return sheet
+        if box == area and any(a - b for a, b in zip(old_process.differences(was), new_process.differences(now))):
+            return sheet
+    return None

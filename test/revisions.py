@@ -1,14 +1,15 @@
 #!/usr/bin/env python3
 """Revises random lists, and compares what `number` and `changes` print with the files that `draw`
-writes, and with model.py.
+writes, and with model.py. Then draws each area of one revision among the other's stamped sheets.
 """
 import os
 import random
 import re
+import shutil
 import subprocess
 from pathlib import Path
 
-from model import ROLES, Process, changes, in_order, random_list, with_some_numbers
+from model import ROLES, Process, changes, in_area, in_order, random_list, with_some_numbers, wrong_sheet_above
 
 
 def run_program(*arguments):
@@ -70,6 +71,28 @@ def check_changes(old_name, old, new_name, new):
     assert run_program("changes", old_name, new_name) == (1 if reissue or withdraw else 0, "\n".join(lines) + "\n")
 
 
+def check_areas(old, new_name, new):
+    stamped = {number: svg.replace(b"</svg>", b"<text>Approved</text></svg>") for number, svg in old[2].items()}
+    report = re.findall(r"(D\d+ \(line (\d+)\): .*\n)", run_program("check", new_name)[1])
+    for area in new[2].keys() - {"A-0"}:
+        shutil.rmtree("out")
+        Path("out").mkdir()
+        for number, svg in stamped.items():
+            Path(f"out/{number}.svg").write_bytes(svg)
+        run = subprocess.run([os.environ["PROGRAM"], "draw", new_name, "-o", "out", "--only", area],
+                             capture_output=True, encoding="utf-8")
+        left = {path.stem: path.read_bytes() for path in Path("out").iterdir()}
+        if sheet := wrong_sheet_above(area, *old[:2], *new[:2]):
+            assert (run.returncode, run.stdout, left) == (3, "", stamped) and f" {sheet}.svg " in run.stderr, area
+            continue
+
+        drawn = {number: svg for number, svg in new[2].items() if in_area(area, number)}
+        assert left == drawn | {number: svg for number, svg in stamped.items() if not in_area(area, number)}, area
+        lines = [text for text, line in report if int(line) in [new[1][number]["line"] for number in drawn]]
+        total = f"{len(drawn)} sheet{'s' * (len(drawn) != 1)}, {len(lines)} difference{'s' * (len(lines) != 1)}\n"
+        assert (run.returncode, run.stdout, run.stderr) == (1 if lines else 0, "".join(lines) + total, ""), area
+
+
 for seed in range(int(os.environ.get("SEEDS", 40))):
     source = with_some_numbers(random_list(seed), seed)
     try:
@@ -79,6 +102,8 @@ for seed in range(int(os.environ.get("SEEDS", 40))):
         new = read_revision("new", revised(source, random.Random(seed)))
         check_changes("old", old, "new", new)
         check_changes("new", new, "old", old)
+        check_areas(old, "new", new)
+        check_areas(new, "old", old)
     except Exception:
         print(f"Seed {seed} failed:", source, sep="\n")
         raise

@@ -49,6 +49,18 @@ printf '  - Issue plan\n    output: plan\n' >> fixed
 expect_exit 1 "$PROGRAM" changes long fixed
 printf 'A20001 added "Issue plan"\nReissue: A0\nWithdraw: none\n' | diff - out
 
+# An area is drawn below the long sheet, which is read back and left as it was.
+printf '  - Last\n    - Detail\n' >> long
+expect_exit 0 "$PROGRAM" draw long -o chain
+echo '<!-- Approved -->' >> chain/A0.svg
+printf '    - New detail\n' >> long
+expect_exit 0 "$PROGRAM" draw long -o chain --only A20001
+expect_text chain/A20001.svg 'New detail'
+expect_text chain/A0.svg Approved
+
+expect_exit 2 "$PROGRAM" draw long -o unmade --only ''
+test ! -e unmade
+
 # A number that's too long for a file's name fails before any old sheet is removed.
 awk 'BEGIN { for (i = 0; i < 200; i++) { print indent "- Step"; indent = indent " " } }' > deep
 expect_exit 3 "$PROGRAM" draw deep -o pump
