@@ -15,6 +15,12 @@ pub data OutOfDate { sheet: Text, box: Text, clash: Clash }
 // All the area's old sheets go before any new one is written. Activities may have been renumbered,
 // so a run that stopped halfway would otherwise leave links that lead to the wrong activity.
 pub fn replace_sheets(path: Path, area: Area, pages: [Page], above_area: [Above] = []) {
+  proved require every page in pages { area.has_file(page.file_name) }
+
+  // No file outside the area is removed or written.
+  claim before io.Folder.remove(_, removed, _) { area.has_file(removed) }
+  claim before io.Folder.save_new(_, saved, _, _, _) { area.has_file(saved) }
+
   claim before io.Folder.remove(_, removed, _) { is_own_sheet(name: removed) returned true }
   claim never uses files except [
     files.read,
@@ -38,6 +44,10 @@ pub fn replace_sheets(path: Path, area: Area, pages: [Page], above_area: [Above]
 
   var old_sheets = Set<Text>()
   for name in folder.list_names() {
+    invariant every found in old_sheets {
+      area.has_file(found) and is_own_sheet(name: found) returned true
+    }
+
     if area.has_file(name) and is_own_sheet(folder, name) { old_sheets.add(name) }
   }
 

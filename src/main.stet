@@ -66,6 +66,8 @@ fn chosen_area(sheets: Book, only: Text?) -> Area {
 }
 
 fn save_sheets(sheets: Book, chosen: Area, out: Path) {
+  claim before folder.replace_sheets(_, _, saved, _) { saved == page.render_area(sheets, chosen) }
+
   pages = page.render_area(sheets, chosen)
   folder.replace_sheets(
     out,
@@ -103,6 +105,12 @@ fn print_changes(old_book: Book, new_book: Book) -> u8 {
 
 fn run(command: Command) -> u8 {
   claim if command is not :draw(_, _) { folder.replace_sheets never called }
+
+  // The folder is given the area that was asked for.
+  claim before folder.replace_sheets(_, replaced, _, _) {
+    command is :draw(_, options)
+      and if options.only is some(number) { replaced == :under(number) } else { replaced is :whole }
+  }
 
   match command {
     :check(file) => {

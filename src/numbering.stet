@@ -142,6 +142,20 @@ pub proof fn numbers_are_unique(activities: [Activity], a: Node, b: Node) {
   has_one_path(activities, a.path, b.path)
 }
 
+// A number continues another, after a dot, just if its activity is below that one.
+pub proof fn continues_from_above(upper: [Position], lower: [Position]) {
+  require upper.size > 0
+  decreases lower.size
+  claim (written(lower) == written(upper) or written(lower).starts_with(written(upper) + ['.']))
+    == (upper.size <= lower.size and lower[..upper.size] == upper)
+
+  is_written_one_way(upper, lower)
+  if lower.size > 0 {
+    prove not signed_decimal(lower[lower.size - 1]).has('.')
+    continues_from_above(upper, lower[..lower.size - 1])
+  }
+}
+
 pub fn top_node() -> Node { Node { id: top, path: [] } }
 
 pub fn steps_of(activities: [Activity], parent: Node) -> List<Node> {

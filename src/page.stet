@@ -31,13 +31,33 @@ pub fn render_all(book: Book) -> List<Page> {
   }
 
   claim every page in result { page.file_name == "{page.number}.svg" }
+  claim result[0] == render(book, book.overview)
+  claim every at, sheet in book.details.values() { result[at + 1] == render(book, sheet) }
 
   [render(book, book.overview)] + book.details.map((_, sheet) => render(book, sheet))
 }
 
 pub fn render_area(book: Book, area: Area) -> List<Page> {
-  if area is :whole { return render_all(book) }
-  book.details.filter_map((_, sheet) => if area.has(sheet.number()) {
+  // These are a full draw's pages, byte for byte, for just the sheets that are in the area.
+  claim every page in result {
+    area.has(page.number)
+      and (page == render(book, book.overview)
+        or any _, sheet in book.details { page == render(book, sheet) })
+  }
+
+  claim every page in render_all(book) {
+    if area.has(page.number) { result.has(page) }
+  }
+
+  claim every page in result { area.has_file(page.file_name) }
+
+  overview: List<Page> = if area.has(book.overview.number()) {
+    [render(book, book.overview)]
+  } else {
+    []
+  }
+
+  overview + book.details.filter_map((_, sheet) => if area.has(sheet.number()) {
     render(book, sheet)
   } else {
     none
