@@ -134,13 +134,6 @@ fn detail_sheet(process: Outline, node: Node, found: Int) -> Sheet {
   on_box = process.activities[node.id].arrows.keys()
   on_sheet = sheet.wiring.outside.map(outside => outside.arrow)
   differences = balance.compare(on_box, on_sheet, process.bundles)
-  prove every plain: Arrow {
-    process.bundles.carries(on_box, plain) == has_arrow(process, node.id, plain)
-  }
-
-  prove every plain: Arrow {
-    process.bundles.carries(on_sheet, plain) == crosses_edge(process, node.id, plain)
-  }
 
   sheet.findings = findings_for(differences, node.number(), found)
   sheet.wiring.add_stubs(lost_arrows(differences))

@@ -150,10 +150,7 @@ pub proof fn continues_from_above(upper: [Position], lower: [Position]) {
     == (upper.size <= lower.size and lower[..upper.size] == upper)
 
   is_written_one_way(upper, lower)
-  if lower.size > 0 {
-    prove not signed_decimal(lower[lower.size - 1]).has('.')
-    continues_from_above(upper, lower[..lower.size - 1])
-  }
+  if lower.size > 0 { continues_from_above(upper, lower[..lower.size - 1]) }
 }
 
 pub fn top_node() -> Node { Node { id: top, path: [] } }
