@@ -4,6 +4,7 @@ Draws manufacturing activities on a diagonal, in the manner of IDEF0. Inputs ent
 
     stet build                                      # writes tmp/main
     tmp/main draw examples/pump.txt -o tmp/sheets   # then open tmp/sheets/A-0.svg in a browser
+    tmp/main draw examples/pump.txt -o tmp/sheets --only A2   # draws just that area again
     tmp/main check examples/pump.txt                # lists the activities, and draws nothing
     tmp/main number examples/pump.txt > tmp/b.txt   # prints the list with its numbers fixed
     tmp/main changes examples/pump.txt tmp/b.txt    # lists what changed between two revisions
@@ -96,13 +97,22 @@ Reissue has each sheet whose file is new or differs in any byte, even just in a 
 
 Each has a tag such as D2, and is explained below both diagrams.
 
-Drawing into a folder again removes the sheets that were drawn there before, including any edits to them, since activities may have been renumbered. Other files and links are kept, and so is a sheet under any name but the one that it was drawn with, such as a copy of `A2.svg` named `A2.2027.svg`. A copy's links still lead to the folder's current sheets, which may have been renumbered. If a new sheet needs the name of a file that's kept, nothing changes, and draw names the file and exits with 3. Another list's sheets are removed too, so give each list a folder of its own.
+Drawing into a folder again, without `--only`, removes the sheets that were drawn there before, including any edits to them, since activities may have been renumbered. Other files and links are kept, and so is a sheet under any name but the one that it was drawn with, such as a copy of `A2.svg` named `A2.2027.svg`. A copy's links still lead to the folder's current sheets, which may have been renumbered. If a new sheet needs the name of a file that's kept, nothing changes, and draw names the file and exits with 3. Another list's sheets are removed too, so give each list a folder of its own.
 
 ## Drawing one area
 
 `draw FILE -o FOLDER --only A3` draws just sheet A3 and the sheets below it, at any depth. The area A1 takes in A1.2 but not A10, and the area A0 is every sheet but A-0. The area's old sheets are replaced, or removed if the list no longer has them. The folder's other sheets stay as they are, with any stamps, even if the list has changed there too. `changes` says which need drawing again.
 
 The report and the exit code cover just the differences between the area's sheets and their own boxes. Tags are those of a full `draw`, so a kept sheet may have an older tag for a difference. Write the number as `check` prints it. If it isn't that of an activity with steps, or the list has a mistake anywhere, nothing is written and the exit code is 2.
+
+The sheets above the area have to stay right about it. So nothing is written, and `draw` names the sheet and exits with 3, if in the folder:
+- A box on the way down to the area is missing, or is another activity's, as after a renumbering. A box with another title counts as another activity's unless its number is fixed.
+- The area's own box has other arrows than the list now gives it, once bundles are expanded.
+- That box has a mark for a difference that you've since mended. A new difference is no obstacle, and is marked on just the area's own sheet.
+
+Then draw the wider area that the message names. Or, to keep more stamps, draw into another folder, copy over the sheets that `changes` says to reissue, and remove those to withdraw.
+
+Those sheets are read from their boxes, tooltips and notes, so stamps make no difference. A sheet whose boxes or ids have all been edited away isn't compared, and a name with ` + ` or ` = ` in a bundle's note can hide a change to that bundle.
 
 ## What's proved and what's tested
 
@@ -118,6 +128,7 @@ The proofs start from the activities, numbers, arrows and bundles that were read
 - **Fixed numbers.** A step's number is its parent's and one more position. That's its fixed position if it has one, and otherwise counts on from the highest fixed or retired one. No step has another's position under the same parent, or a retired one. Reading the numbers in brackets and on `retired:` lines is only tested, and so is refusing one that doesn't continue its parent's, or has too many digits.
 - **Sheets that changed.** Given both lists' drawn sheets, those chosen to reissue are just the ones that are new or differ in any byte, and those to withdraw are just the ones that are gone. Their order, printing them, the lines about activities and the exit code are only tested.
 - **Files.** A file is only removed if it has been recognized as one of this program's sheets, and the recognizing is over before any is removed. A sheet is only written under its own name, and only if that's free. No other code changes a file, and no command but `draw` does. Recognizing a sheet, and telling it from a renamed copy, is only tested, and so is that every old sheet goes and every new one is written.
+- **Areas.** Each sheet that `--only` writes is, byte for byte, one that a full `draw` renders for that list. No file outside the area that was asked for is written or removed. An area has the sheets of just its own activity and those below it, and never A-0. A number is accepted just if a detail sheet has it. The area's report and exit code are only tested, and so is refusing to leave a wrong sheet above it. What's proved above of differences and references is about one list's sheets, and not about those that are kept from an older one.
 
 src/agreement.stet defines a right sheet for these proofs, and `stet prove --list-claims` prints every claim.
 
@@ -131,6 +142,6 @@ src/agreement.stet defines a right sheet for these proofs, and `stet prove --lis
   - that each label is beside its own arrow, and each ring, stub and tag is at the arrow that differs
   - that only an arrow in a loop runs backward, and that it goes over or under as it should
   - that no line runs through a box or a label, no text overlaps or leaves the page, and each line has its color in the key
-- What `number` prints, and that it draws the same sheets. test/revisions.py checks both on 40 random lists and a revision of each, and compares what `changes` prints with the model and with the files that `draw` writes.
+- What `number` prints, and that it draws the same sheets. test/revisions.py checks both on 40 random lists and a revision of each, and compares what `changes` prints with the model and with the files that `draw` writes. It also draws each area of one list among the other's stamped sheets, and checks every file, the report and any refusal.
 - Text is measured as Helvetica. Characters outside ASCII are estimated, and only a few of them are tested. A long word of unusually wide ones, such as Ш, í or ①, can stick out of its box.
-- Two runs into one folder take turns, and a run that's cut short never leaves old sheets beside new ones. It may leave only some of either, so draw again.
+- Two runs into one folder take turns, and a run that's cut short never leaves old sheets beside new ones, apart from those outside its area. It may leave only some of either, so draw again.
