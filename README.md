@@ -118,17 +118,20 @@ Those sheets are read from their boxes, tooltips and notes, so stamps make no di
 
 The proofs start from the activities, numbers, arrows and bundles that were read from the list, and stop before the SVG is written. They're about runs that finish. That the program doesn't stop on a valid list is only tested.
 
+They're also about sheets that are all drawn from one list. Nothing is proved about whether the sheets that `--only` keeps still agree with the new ones, or link to the right activities. The check for that is only tested, and REVIEWS.md has cases that it misses.
+
 **Proved**
 - **Sides.** In the layout, every line meets its box on the side of its role, squarely and from outside. The boxes go down the diagonal, and don't overlap. Drawing the layout as SVG, with its curves and arrowheads, is only tested, and so is which edge of the sheet an outside arrow ends on.
 - **Bundles.** A bundle expands to just the plain arrows that are inside it, at any depth.
-- **Connections.** Each box has the arrows that its activity lists. The layout has a line from an output to every other box's arrow that takes it, and to no other box. The lines at a detail sheet's edge are for just the arrows that cross it, by the rules under "The list". That forks and joins suggest no other connection is only tested.
-- **Differences.** A detail sheet's findings are exactly the plain arrows that its box has and that don't cross its edge, and those that cross it and aren't on the box, role by role. If steps take a name that none of them makes without taking it, it enters at the edge, and is on the box or has a finding. The same goes for one that leaves, however many steps pass it on. Each arrow that disappears is given a stub. An arrow is chosen for a mark just if it has such a part, at the box for one that disappears and at the edge for either kind. A box is given a warning just if its detail sheet has findings. Placing and drawing the marks, their tags and sentences, the count on a box, the report and the exit code are only tested.
+- **Connections.** Each box has the arrows that its activity lists. The layout has a line from an output to every other box's arrow that takes it, and to no other box. The lines at a detail sheet's edge are for just the arrows that cross it, by the rules under "The list". The lines at the edge of A-0 are only tested, and so is that forks and joins suggest no other connection.
+- **Differences.** With bundles expanded, the differences found are exactly the arrows that are on a box but not at its detail sheet's edge, or the other way round, role by role. An arrow that steps only pass on is no exception: if no step first makes it, or none finally takes it, it crosses the edge and is compared.
+- **Marks.** Just the arrows that differ, and the bundles that hold one, are chosen for a mark. One that's added is marked at the edge. One that disappears is marked at its box, and gets a stub at the edge. A box gets a warning just if its detail sheet differs from it. Placing and drawing the marks, their tags and sentences, the count on a box, the report and the exit code are only tested.
 - **Steps.** The activities form one tree, and ordering them changes nothing but the order of each one's steps. Just the activities that have steps get a detail sheet, with one box for each step. That the order follows the flow is only tested.
 - **References.** Following an activity's number down from the top, one position on each sheet, leads to that activity. Two activities never share a number, and none has two. A box has the number of its detail sheet, whose parent's number is that of the sheet with the box, and each sheet's file is named by its number. Putting those numbers in the headings, boxes and links is only tested.
 - **Fixed numbers.** A step's number is its parent's and one more position. That's its fixed position if it has one, and otherwise counts on from the highest fixed or retired one. No step has another's position under the same parent, or a retired one. Reading the numbers in brackets and on `retired:` lines is only tested, and so is refusing one that doesn't continue its parent's, or has too many digits.
 - **Sheets that changed.** Given both lists' drawn sheets, those chosen to reissue are just the ones that are new or differ in any byte, and those to withdraw are just the ones that are gone. Their order, printing them, the lines about activities and the exit code are only tested.
 - **Files.** A file is only removed if it has been recognized as one of this program's sheets, and the recognizing is over before any is removed. A sheet is only written under its own name, and only if that's free. No other code changes a file, and no command but `draw` does. Recognizing a sheet, and telling it from a renamed copy, is only tested, and so is that every old sheet goes and every new one is written.
-- **Areas.** Each sheet that `--only` writes is, byte for byte, one that a full `draw` renders for that list. No file outside the area that was asked for is written or removed. An area has the sheets of just its own activity and those below it, and never A-0. A number is accepted just if a detail sheet has it. The area's report and exit code are only tested, and so is refusing to leave a wrong sheet above it. What's proved above of differences and references is about one list's sheets, and not about those that are kept from an older one.
+- **Areas.** Each sheet that `--only` writes is, byte for byte, the one that a full `draw` makes of that list. It never writes or removes a sheet outside the area, which is just that activity's sheet and those below it, and never A-0. Keeping your own files and copies rests on recognizing sheets, as under Files. Refusing a number that has no sheet is only tested, and so are the area's report and exit code.
 
 src/agreement.stet defines a right sheet for these proofs, and `stet prove --list-claims` prints every claim.
 
