@@ -825,3 +825,48 @@ test "only writes nothing if the kept parent box would disagree with its sheet" 
       == CommandResult { stdout: "2 sheets, 0 differences\n" }
   })
 }
+
+test "a changed member of a bundle whose name has a colon needs approval" with scenarios {
+  source = """
+    bundle Epoxy 2:1: Resin, Hardener
+    bundle Standards: ISO 13485:2016, "SOP 7: Bonding"
+    - Make pump
+      input: Epoxy 2:1
+      rule: Standards
+      - Bond
+        input: Epoxy 2:1
+        rule: ISO 13485:2016, SOP 7: Bonding
+    """
+
+  with_revisions(source, source.replace("Hardener", "Fast hardener"), () => {
+    expect run_command("changes old new") == CommandResult {
+      exit_code: 1,
+      stdout: """
+        A0 loses input "Hardener"
+        A0 gains input "Fast hardener"
+        A1 loses input "Hardener"
+        A1 gains input "Fast hardener"
+        Reissue: A-0, A0
+        Withdraw: none
+
+        """,
+    }
+  })
+}
+
+test "a bundle whose name could end at several colons is refused" with scenarios {
+  source = """
+    bundle Kit:Tube,Hub
+    bundle "SOP 6: Rinsing": Step 1: Soak, Drain
+    bundle SOP 7: Cleaning: Rinse, Dry
+    - Make pump
+      rule: SOP 7: Cleaning
+    """
+
+  with_list(source, () => {
+    expect run_command("check list") == CommandResult {
+      exit_code: 2,
+      stderr: "sheets: line 3: quote the bundle's name, since it could end at more than one colon\n",
+    }
+  })
+}
