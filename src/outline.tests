@@ -228,6 +228,44 @@ test "a name in quotes is read whole, in a list or as a bundle" (pieces: List<Pi
   expect names_in("{opening.text}{name}") fails Mistake { line: 2, problem: :bad_quotes }
 }
 
+table Joint | text: Str         | is_colon: Bool | is_before_space: Bool {
+  space     | " "               | false          | false
+  inch_mark | "\" "             | false          | false
+  ratio     | ":"               | true           | false
+  set_off   | " :"              | true           | false
+  heading   | ": "              | true           | true
+  pasted    | ":\u{200b}\u{a0}" | true           | true
+}
+
+fn declared(declaration: Str) -> Map<Text, List<Text>> {
+  parse("- Top\nbundle {declaration}").bundles.members
+}
+
+test "a bundle means the same quoted or not, unless its colons leave the name's end in doubt" (
+  in_name: Joint,
+  in_first: Joint,
+  in_second: Joint,
+) {
+  separator = each(Joint.all.filter(joint => joint.is_colon))
+  var members = List<Text>(), colons = [in_name, separator].filter(joint => joint.is_colon)
+  for joint in [in_first, in_second] {
+    if each(false, true) {
+      members.push("“b{joint.text}2, c”")
+    } else {
+      members.push("b{joint.text}2")
+      if joint.is_colon { colons.push(joint) }
+    }
+  }
+
+  (name, rest) = ("a{in_name.text}1", separator.text + members.join(","))
+  before_space = colons.count(colon => colon.is_before_space)
+  if colons.size == 1 or (before_space == 1 and separator.is_before_space) {
+    expect declared("{name}{rest}") == declared("“{name}”{rest}")
+  } else if before_space != 1 {
+    expect declared("{name}{rest}") fails Mistake { line: 2, .. }
+  }
+}
+
 test "any other kind of line break is refused, or is read as a line feed would be" {
   source = "# a\n- Top\n  # b input: c\n  rule: d\n  # - Step\nbundle d: e"
   at = each(0..=source.size)
