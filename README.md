@@ -40,6 +40,8 @@ Their exit code is 0 if the sheets agree, and 1 if they differ (they're still dr
 
 There's one top activity. Indent its arrows and steps below it with spaces, and theirs below them. Put double quotes, "straight" or “curly”, around a name that has a comma.
 
+A bundle's name ends at its line's colon. If the name isn't quoted and the line has several, it ends at the one that has a space after it, as in `bundle Epoxy 2:1: Resin, Hardener`. If none or several have, the line is refused, so quote the name. Colons inside a quoted member don't count.
+
 Arrows connect by name, however many spaces are between their words. Case is ignored, except in a run of letters that follows a digit, directly or after spaces. So "5 mW" isn't "5 MW", but "LASER 5 mW Source" is "laser 5 mW source". The program can't tell a unit from another word, so "Line 1 Operator" isn't "Line 1 operator" either. The same goes for bundles' names.
 
 An output goes to every other box on its sheet that takes it, in any role, so give each state of a part a name of its own. An arrow crosses the sheet's edge if nothing on the sheet is at its other end, or if the parent box has it in the same role.

@@ -72,6 +72,7 @@ pub table Problem | message: Str {
   bad_quotes      | "a quoted name needs a closing quote, and then a comma or the end of the line"
   control_char    | "the line has a control character"
   bad_bundle      | "write a bundle as \"bundle Name: First arrow, Second arrow\""
+  unclear_bundle  | "quote the bundle's name, since it could end at more than one colon"
   bundle_twice    | "this bundle is already declared"
   circular_bundle | "this bundle is inside itself"
   loose_retired   | "retired numbers have to be indented below their parent"
@@ -272,7 +273,7 @@ fn Reader.add_arrows(edit self, indent: Int, role: Role, listed: Str) {
 }
 
 fn Reader.add_bundle(edit self, declaration: Str) {
-  (written, some(listed)) = cut_name(declaration, ':') else fail @mistake(:bad_bundle)
+  (written, listed) = @cut_bundle_name(declaration)
   name = @usual_spelling(written)
   if @bundle_lines.has(name) { fail @mistake(:bundle_twice) }
 
@@ -280,6 +281,46 @@ fn Reader.add_bundle(edit self, declaration: Str) {
   @bundle_lines[name] = @line
   @bundles.members[name] = members
 }
+
+// Returns a bundle's name, and then its members. Either may have colons, as "Epoxy 2:1" does.
+fn Reader.cut_bundle_name(self, declaration: Str) -> (Str, Str) {
+  from declaration
+
+  (name, some(listed)) = cut_name(declaration, ':') else fail @mistake(:bad_bundle)
+  if open_quote(declaration) is not none { return (name, listed) }
+
+  colons = colons_outside_members(declaration)
+  ends = colons.filter(at => colons.size == 1 or begins_with_space(declaration[at + 1..]))
+  [end] = ends else fail @mistake(:unclear_bundle)
+  (declaration[..end], declaration[end + 1..])
+}
+
+// Returns the positions of the colons that aren't inside a quoted member. A member may begin after
+// any colon until one has a space after it, and after any comma but those before the first colon.
+fn colons_outside_members(declaration: Str) -> List<Int> {
+  var colons = List<Int>(), at = 0, is_past_name = false
+  while declaration[at..].bytes.find_in(separators) is some(offset) {
+    is_colon = declaration[at + offset] == ':'
+    if is_colon { colons.push(at + offset) }
+    at += offset + 1
+
+    rest = declaration[at..]
+    may_begin_member = if is_colon { not is_past_name } else { not colons.is_empty() }
+    if is_colon and begins_with_space(rest) { is_past_name = true }
+    if may_begin_member
+        and open_quote(rest) is not none
+        and cut_name(rest, ',') is some((_, after)) {
+      others = after else return colons
+      at = declaration.size - others.size - 1
+    }
+  }
+
+  colons
+}
+
+const separators = ascii_set(":,")
+
+fn begins_with_space(text: Str) -> Bool { spelling.cut_margin(text).0.chars.any(c => c.is_space()) }
 
 fn Reader.read_names(edit self, listed: Str) -> List<Text> {
   var names = List<Text>(), rest = listed
@@ -295,12 +336,17 @@ fn Reader.read_names(edit self, listed: Str) -> List<Text> {
 fn cut_name(text: Str, separator: u8) -> (Str, Str?)? {
   require separator < 128
 
-  (_, written) = spelling.cut_margin(text)
-  (opening, closing) = if written.starts_with("“") { ("“", "”") } else { ("\"", "\"") }
-  quoted = written.strip_prefix(opening) else return text.cut(separator)
+  (quoted, closing) = open_quote(text) else return text.cut(separator)
   (name, after_quote) = quoted.cut_text(closing)
   (stray, rest) = (try after_quote).cut(separator)
   if spelling.looks_empty(stray) { (name, rest) } else { none }
+}
+
+// If a text begins with a quote, returns what follows it, and the quote that would close it.
+fn open_quote(text: Str) -> (Str, Str)? {
+  (_, written) = spelling.cut_margin(text)
+  (opening, closing) = if written.starts_with("“") { ("“", "”") } else { ("\"", "\"") }
+  (try written.strip_prefix(opening), closing)
 }
 
 // Names that have the same key get one spelling, so later code can compare with `==`.

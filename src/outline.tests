@@ -74,6 +74,15 @@ test "a bundle can be declared anywhere, and shares its spellings with the arrow
     == Map.of_pairs([("Mix 2:1", ["Resin", "Hardener"]), ("KIT", ["Mix 2:1", "Cups"])])
 }
 
+test "only a member's own quotes keep its colons from counting" {
+  expect declared(`Kit:"SOP 7: Bonding"`) == Map.of_pairs([("Kit", ["SOP 7: Bonding"])])
+  expect declared(`Hose 1/2" 2:1: Clip 3"`) == Map.of_pairs([(`Hose 1/2" 2:1`, [`Clip 3"`])])
+  expect declared(`Kit, "small" 2:1: Nut`) == Map.of_pairs([(`Kit, "small" 2:1`, ["Nut"])])
+  expect declared(
+    each(`Kit: Step 1:"Soak: hot"`, `Kit: Hose 1/2", Step 1: Clip 3"`, `Kit, "a: b", c: d`)
+  ) fails Mistake { line: 2, problem: :unclear_bundle }
+}
+
 test "a wrong bundle names its line" {
   expect parse("- A\nbundle X") fails Mistake { line: 2, problem: :bad_bundle }
   expect parse("- A\nbundle X:") fails Mistake { line: 2, problem: :empty_name }
