@@ -788,18 +788,54 @@ test "only writes nothing if a kept box would lead to another activity" with sce
   })
 }
 
-test "only goes ahead if there's no sheet above to compare with" with scenarios {
+test "only goes ahead past a missing sheet, but not a file that it can't compare" with scenarios {
   with_list(nested, () => {
-    done = CommandResult { stdout: "1 sheet, 0 differences\n" }
-    expect run_command("draw list -o out --only A1") == done
-    expect read_file("out/A0.svg") is none and read_file("out/A1.svg") is not none
+    expect run_command("draw list -o out --only A1")
+      == CommandResult { stdout: "1 sheet, 0 differences\n" }
+    drawn = read_file("out/A1.svg")
+    expect read_file("out/A0.svg") is none and drawn is not none
 
+    write_file("list", nested.replace("Glue", "Weld"))
     mine = "<svg><g class=\"box\" id=\"A1\"><text>Mine</text></g></svg>"
     flattened = "<svg><title>A0 · Make</title><desc>{page.signature}</desc><path/></svg>"
-    for svg in [mine, flattened] {
+    for (svg, reason) in [
+      (mine, "isn't a sheet from this program, so nothing was written"),
+      (
+        flattened,
+        "has been edited too far to compare box A1, so nothing was written: "
+          + "use --only A0 to draw that sheet too",
+      ),
+    ] {
       write_file("out/A0.svg", svg)
-      expect run_command("draw list -o out --only A1") == done and read_file("out/A0.svg") == svg
+      expect run_command("draw list -o out --only A1")
+        == CommandResult { exit_code: 3, stderr: "sheets: the folder's A0.svg {reason}\n" }
+      expect read_file("out/A0.svg") == svg and read_file("out/A1.svg") == drawn
     }
+  })
+}
+
+test "a stamp that adds classes, tooltips and prefixes hides no renumbering" with scenarios {
+  (cut, pack) = ("  - Cut\n    - Saw\n", "  - Pack\n    - Seal\n")
+  with_revisions("- Make pump\n{cut}{pack}", "- Make pump\n{pack}{cut}", () => {
+    expect run_command("draw old -o out").exit_code == 0
+    stamped = (read_file("out/A0.svg") else panic("it was drawn"))
+      .replace(`class="box"`, `class="box approved"`)
+      .replace(`id="A1">`, `id="A1"><title>Approved by QA</title>`)
+      .replace("<", "<ns0:")
+      .replace("<ns0:/", "</ns0:")
+      .replace("xmlns=", "xmlns:ns0=")
+    write_file("out/A0.svg", stamped)
+
+    before = pump_files("out")
+    expect run_command("draw new -o out --only A1") == CommandResult {
+      exit_code: 3,
+      stderr: "sheets: the folder's A0.svg has another title on box A1, so nothing was written: "
+        + "use --only A0 to draw that sheet too\n",
+    }
+
+    expect run_command("draw old -o out --only A1")
+      == CommandResult { stdout: "1 sheet, 0 differences\n" }
+    expect pump_files("out") == before
   })
 }
 
