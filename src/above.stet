@@ -33,6 +33,9 @@ pub fn sheets(book: Book, area: Area) -> List<Above> {
 
 // Both files are read in the same way, so one that's up to date never clashes.
 pub fn Above.clash_with(self, kept_svg: Str) -> Clash? {
+  // A sheet only passes if its box was found there.
+  claim if result is none { Shown.new(kept_svg).titles.has(@box) }
+
   (kept, now) = (Shown.new(kept_svg), Shown.new(@page.svg))
   if kept.titles.is_empty() { return none }  // An edit has left no boxes to compare.
   if not kept.titles.has(@box) { return :no_box }

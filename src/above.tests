@@ -1,3 +1,5 @@
+import ./stamps { Stamp }
+
 fn book_of(source: Str) -> Book { Book.new(outline.parse(source)) }
 
 // Returns the highest of the old list's sheets that clashes with an area of the new one, and how.
@@ -95,4 +97,76 @@ test "sheets that are up to date never clash, whatever the names are" (first: Te
     with_arrows("input: Kit, {name}", "rule: {name}", "bundle Kit: {name}, x").replace("Cut", name)
   _ = outline.parse(source) catch _ { return }
   expect clash(source, source, "A1") is none
+}
+
+const marked = """
+  bundle Kit: Nut, Bolt
+  - Make
+    - Cut the tube to the length that the drawing gives
+      input: Kit
+      rule: Plan
+      output: Tube
+      - Saw
+        input: Nut
+        rule: Plan
+        output: Tube
+    - Pack
+      input: Tube
+  """
+
+// Each of these changes something that A0's sheet says of box A1.
+fn revisions_of_marked() -> List<Text> {
+  [
+    marked.replace("Cut", "Trim"),
+    marked.replace("Bolt", "Screw"),
+    marked.replace("rule: Plan", ""),
+    marked.replace("input: Nut", "input: Kit"),
+    "- Make\n - Cut the tube to the length that the drawing gives\n  - Saw",
+  ]
+}
+
+fn clash_on_a0(kept_svg: Str, new_source: Str) -> Clash? {
+  sheets(book_of(new_source), :under("A1"))[1].clash_with(kept_svg)
+}
+
+fn marked_a0() -> Text { page.render_all(book_of(marked))[1].svg }
+
+test "added classes, tooltips and prefixes make no difference to a clash" (applied: List<Stamp>) {
+  svg = marked_a0()
+  kept = stamps.stamped(svg, applied)
+  expect clash_on_a0(kept, marked) is none
+  for revision in revisions_of_marked() {
+    expect clash_on_a0(kept, revision) == clash_on_a0(svg, revision)
+  }
+}
+
+// Removes each stretch from one of these texts to the next of the other.
+fn without(svg: Str, from: Str, to: Str) -> Text {
+  pieces = svg.split_text(from)
+  pieces[0] + pieces[1..].map(piece => piece.cut_text(to).1 else "").join("")
+}
+
+test "an edit that removes what a box is compared by never hides a change" {
+  svg = marked_a0()
+  (from, to) = each(
+    (" id=\"", "\""),
+    (" class=\"", "\""),
+    (" class=\"box", "\""),
+    (" class=\"arrow", "\""),
+    (" class=\"note", "\""),
+    ("<title>", "</title>"),
+    ("<text", "</text>"),
+    ("<g class=\"box\"", "\n"),
+    ("<g class=\"note\"", "\n"),
+    ("<g class=\"footer\"", "</svg>"),
+  )
+
+  for revision in revisions_of_marked() {
+    expect clash_on_a0(without(svg, from, to), revision) is not none
+  }
+}
+
+test "a sheet that's been cut short always clashes" (size: Size) {
+  svg = marked_a0().trim_end()
+  expect clash_on_a0(svg.first_bytes(size % svg.size), marked) is not none
 }

@@ -35,6 +35,15 @@ pub fn replace_sheets(path: Path, area: Area, pages: [Page], above_area: [Above]
     any page in pages { page.file_name == saved and page.svg.bytes == contents }
   }
 
+  // Nothing changes until every sheet above the area has been checked.
+  claim before io.Folder.remove(_, _, _) {
+    every kept in above_area { check_kept(sheet: kept) returned _ }
+  }
+
+  claim before io.Folder.save_new(_, _, _, _, _) {
+    every kept in above_area { check_kept(sheet: kept) returned _ }
+  }
+
   // Nothing is removed until every file has been looked at, since looking may fail.
   claim before is_own_sheet(_, _) { io.Folder.remove never called }
 
@@ -62,6 +71,12 @@ pub fn replace_sheets(path: Path, area: Area, pages: [Page], above_area: [Above]
 }
 
 fn check_kept(folder: io.Folder, sheet: Above) {
+  // Whatever has the sheet's name is compared with it, and doesn't clash.
+  claim if succeeds {
+    io.Folder.exists(path: sheet.page.file_name) returned false
+      or Above.clash_with(self: sheet) returned none
+  }
+
   name = sheet.page.file_name
   if is_own_sheet(folder, name)
       and sheet.clash_with(folder.read(name).utf8_lossy()) is some(clash) {

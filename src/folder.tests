@@ -2,6 +2,7 @@ import file_details
 import system { FakeDisk }
 import ./book { Book }
 import ./outline
+import ./stamps { Stamp }
 
 with Fs, Disk, FileInfo, FileControl = FakeDisk.new()
 
@@ -83,6 +84,15 @@ test "a sheet is replaced under the name that it was drawn with, and is kept und
     expect replace_sheets("out", :whole, new_pages) succeeds
     expect io.read_text("out/{name}") == svg
   }
+}
+
+test "a stamped sheet is still a sheet, and a stamped copy is still a copy" (applied: List<Stamp>) {
+  sheet = pages_of("- Old\n - Cut\n  - Saw")[2]
+  svg = stamps.stamped(edited(sheet, each(Edit.unedited, Edit.drop_ids), ""), applied)
+  for name in ["A1.svg", "A1.2027.svg", "A2.svg"] { Fs.files["out/{name}"] = copy svg.bytes }
+
+  replace_sheets("out", :whole, pages_of("- New"))
+  expect io.list_names("out") == ["A-0.svg", "A1.2027.svg", "A2.svg"]
 }
 
 test "a link to a file elsewhere doesn't stop the sheets from being replaced" {
@@ -180,4 +190,24 @@ test "whatever is outside an area is kept, and whatever is inside it is treated 
     expect io.list("out").filter(entry => entry.name != "A1.svg")
       == before.filter(entry => entry.name != "A1.svg" and entry.name != "A1.1.svg")
   }
+}
+
+test "nothing changes if anything else has the name of a sheet above the area" {
+  (stranger, name) = (each(Stranger.all), each("A-0.svg", "A1.svg"))
+  book = Book.new(outline.parse("- Make\n - Cut\n  - Saw\n   - Mark"))
+  replace_sheets("out", :whole, page.render_all(book))
+  io.save("list", "- Make")
+  io.rename("out/{name}", "out/approved.svg")
+  put(stranger, name)
+  io.remove("out/A1.1.svg")
+  before = io.list("out")
+
+  chosen = Area.under("A1.1")
+  expect replace_sheets(
+    "out",
+    chosen,
+    page.render_area(book, chosen),
+    above.sheets(book, chosen),
+  ) fails
+  expect io.list("out") == before
 }
