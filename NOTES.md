@@ -11,13 +11,15 @@
 4. The sheets show every activity and arrow that I listed, and following a line never leads to a box that doesn't get that arrow.
 5. An arrow only runs backward if it's part of a loop. Then it goes over the row to a rule, and under the row to an input or equipment.
 6. I can read everything: no line runs through a box or a label, and no labels overlap.
-7. No file of mine is replaced or removed, apart from sheets that this program drew. A copy of a sheet that I've given another name is never replaced or removed.
+7. No file of mine is replaced or removed, apart from sheets that this program drew. A copy of a sheet that I've given another name, stamped or not, is never replaced or removed.
 8. Names that differ in the case of the letters after a digit are never taken for one.
 9. An activity keeps its fixed number whatever else I edit, and no other is given that number or a retired one.
 10. The list that `number` prints draws the same sheets, byte for byte, as the list that it read.
 11. `changes` names just the sheets that differ, so any other needs no new approval.
 12. Each sheet that `--only` writes is, byte for byte, the one that a full `draw` of that list writes.
 13. `--only` never changes or removes a file outside its area.
+14. `--only` never goes ahead past a file above its area that it couldn't compare.
+15. A bundle such as `Epoxy 2:1` means the same, quoted or not.
 
 ## Other rules that a user would notice
 - A role may be written in the plural or with capitals, as a bullet (`- input: Parts`), or on several lines. `*` is a bullet too. An activity or arrows under a bullet of arrows are refused.
@@ -29,6 +31,7 @@
 - Case counts just in the first run of letters after a decimal digit, of any script, since "1 mg/mL" should match "1 mg/ml". So "5 V/mA" is "5 V/MA", "10-mΩ" is "10-MΩ", and "½ mW" and "10³ mW" are "½ MW" and "10³ MW".
 - The micro sign matches a small mu, the ohm sign a capital omega, and "Maße" matches "Masse", even after a digit. "10 mm" isn't "10mm", and other letters or hyphens that only look alike differ.
 - Any kind of space may go between words, but only plain ones may indent. Invisible characters, such as soft hyphens, make no difference to a name, and aren't one by themselves.
+- A bundle's name that begins with a quote is quoted. Any kind of space counts after its colon, even past an invisible character, and the end of the line doesn't.
 - A bundle may be declared anywhere, and holds for the whole list. One that's declared twice, or is inside itself, is refused.
 - Reading stops at the first mistake. Control characters and marks that change the direction of text are mistakes, even in a comment.
 - Steps are ordered by flow, whatever their numbers. Those without a fixed number are counted down the diagonal, so adding an arrow can renumber them.
@@ -53,5 +56,5 @@
 - Nothing in the folder changes if a file of mine has a name that a sheet needs, or if a file with a sheet's name can't be read. With `--only`, that goes for the area's names, and the sheets above it have to be readable too.
 - `--only` checks the list first, and then its number. `A-0`, `a1` and `A01` aren't the numbers of activities. A missing folder is made, and gets just the area's sheets.
 - To `--only`, a box above the area is still the same activity if its title is the same, whatever the case. With a fixed number, and for A0, it may be retitled, unless either title has moved to or from another box on that sheet.
-- A sheet above the area isn't compared if it's missing, if the file is mine, or if an edit has removed all its boxes or their ids.
+- A sheet above the area is edited too far if it's cut short, or if the box on the way is there twice, or has lost its id, its class or its words. Where that box's arrows count, so is one on which any line has lost its tooltip or a label, and where its marks count, one whose notes don't add up to the count on the box. Rings aren't looked at.
 - A write that fails may leave only some of the sheets.

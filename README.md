@@ -108,13 +108,14 @@ Drawing into a folder again, without `--only`, removes the sheets that were draw
 The report and the exit code cover just the differences between the area's sheets and their own boxes. Tags are those of a full `draw`, so a kept sheet may have an older tag for a difference. Write the number as `check` prints it. If it isn't that of an activity with steps, or the list has a mistake anywhere, nothing is written and the exit code is 2.
 
 The sheets above the area have to stay right about it. So nothing is written, and `draw` names the sheet and exits with 3, if in the folder:
+- A file has the name of a sheet above the area, and can't be compared, because it's your own or has been edited too far. A missing sheet is no obstacle.
 - A box on the way down to the area is missing, or is another activity's, as after a renumbering. A box with another title counts as another activity's unless its number is fixed.
 - The area's own box has other arrows than the list now gives it, once bundles are expanded.
 - That box has a mark for a difference that you've since mended. A new difference is no obstacle, and is marked on just the area's own sheet.
 
-Then draw the wider area that the message names. Or, to keep more stamps, draw into another folder, copy over the sheets that `changes` says to reissue, and remove those to withdraw.
+Then move your own file away, or draw the wider area that the message names. Or, to keep more stamps, draw into another folder, copy over the sheets that `changes` says to reissue, and remove those to withdraw.
 
-Those sheets are read from their boxes, tooltips and notes, so stamps make no difference. A sheet whose boxes or ids have all been edited away isn't compared, and a name with ` + ` or ` = ` in a bundle's note can hide a change to that bundle.
+Those sheets are read from their boxes, tooltips, labels and notes. Added classes, added tooltips and namespace prefixes make no difference to any `draw`. A name with ` + ` or ` = ` in a bundle's note can hide a change to that bundle.
 
 ## What's proved and what's tested
 

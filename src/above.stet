@@ -11,6 +11,7 @@ import ./shown { Shown }
 pub data Above { page: Page, box: Text, is_fixed: Bool, is_parent: Bool }
 
 pub table Clash  | message: Str {
+  unreadable     | "has been edited too far to compare"
   no_box         | "doesn't have"
   other_activity | "has another title on"
   other_arrows   | "has other arrows on"
@@ -33,14 +34,21 @@ pub fn sheets(book: Book, area: Area) -> List<Above> {
 
 // Both files are read in the same way, so one that's up to date never clashes.
 pub fn Above.clash_with(self, kept_svg: Str) -> Clash? {
-  // A sheet only passes if its box was found there.
-  claim if result is none { Shown.new(kept_svg).titles.has(@box) }
+  // A sheet only passes if it's whole, and its box was found there.
+  claim if result is none {
+    Shown.new(kept_svg).is_whole and Shown.new(kept_svg).box(@box) is not none
+  }
 
   (kept, now) = (Shown.new(kept_svg), Shown.new(@page.svg))
-  if kept.titles.is_empty() { return none }  // An edit has left no boxes to compare.
-  if not kept.titles.has(@box) { return :no_box }
+  if not kept.is_whole or kept.boxes.all(box => box.number is none) { return :unreadable }
+  if not kept.boxes.any(box => box.number == @box) { return :no_box }
+  kept_box = kept.box(@box) else return :unreadable
   if not @is_same_activity(kept, now) { return :other_activity }
   if not @is_parent { return none }
+  if not kept.has_every_line or kept_box.difference_count != kept.marked_on(@box).size {
+    return :unreadable
+  }
+
   if kept.arrows_on(@box) != now.arrows_on(@box) { return :other_arrows }
 
   // A new difference doesn't clash, since it's marked on the area's own sheet.
@@ -51,11 +59,12 @@ pub fn Above.clash_with(self, kept_svg: Str) -> Clash? {
 // Without a fixed number, a new title can't be told from a new activity. With one, a title that has
 // moved shows that the steps were renumbered before their numbers were fixed.
 fn Above.is_same_activity(self, kept: Shown, now: Shown) -> Bool {
-  kept.titles[@box] == now.titles[@box]
+  kept.box(@box)?.title == now.box(@box)?.title
     or (@is_fixed and not has_moved(@box, kept, now) and not has_moved(@box, now, kept))
 }
 
 // Whether a box's title on one sheet is, on the other, new to some box.
 fn has_moved(box: Text, from: Shown, to: Shown) -> Bool {
-  to.titles.any((other, title) => title == from.titles[box] and from.titles.get(other) != title)
+  title = from.box(box)?.title
+  to.boxes.any(other => other.title == title and from.box(other.number else "")?.title != title)
 }

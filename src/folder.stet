@@ -1,12 +1,13 @@
 // Saves the sheets in a folder that may also hold older sheets, and files of the user's own.
-import html
 import io
 import ./above { Above, Clash }
 import ./area { Area }
 import ./book { overview_number }
+import ./elements
+import ./numbering
 import ./page { Page, signature }
 
-// A file of the user's has the name that a sheet needs.
+// A file of the user's has the name of a sheet that's needed, to write or to compare.
 pub data InTheWay { file_name: Text }
 
 // A sheet above the area would be wrong about the new ones.
@@ -78,8 +79,9 @@ fn check_kept(folder: io.Folder, sheet: Above) {
   }
 
   name = sheet.page.file_name
-  if is_own_sheet(folder, name)
-      and sheet.clash_with(folder.read(name).utf8_lossy()) is some(clash) {
+  if not folder.exists(name) { return }
+  if not is_own_sheet(folder, name) { fail InTheWay { file_name: name } }
+  if sheet.clash_with(folder.read(name).utf8_lossy()) is some(clash) {
     fail OutOfDate { sheet: sheet.page.number, box: sheet.box, clash }
   }
 }
@@ -88,35 +90,49 @@ fn check_kept(folder: io.Folder, sheet: Above) {
 // name.
 fn is_own_sheet(folder: io.Folder, name: Str) -> Bool {
   if not is_sheet_name(name) or folder.stat(name)?.kind != :file { return false }
-  svg = folder.read(name).utf8_lossy()
-  outer_text(svg, "desc") == signature and was_drawn_as(svg, name.trim_suffix(".svg"))
+  origin = Origin.new(folder.read(name).utf8_lossy())
+  origin.description == signature and origin.is_sheet(name.trim_suffix(".svg"))
 }
 
 fn is_sheet_name(file_name: Str) -> Bool {
-  number = file_name.strip_suffix(".svg") else return false
-  number == overview_number or is_activity_number(number)
+  file_name.strip_suffix(".svg") is some(number) and is_sheet_number(number)
 }
 
-fn is_activity_number(text: Str) -> Bool {
-  positions = text.strip_prefix("A") else return false
-  positions.split('.').all(part => part.parse_digits(10) is not none)
+fn is_sheet_number(text: Str) -> Bool { text == overview_number or numbering.is_number(text) }
+
+// What a file says of how it was drawn. The sets have the sheets that its boxes' ids belong to, and
+// those that its titles name.
+data Origin { description: Text? = none, by_boxes: Set<Text> = Set(), by_titles: Set<Text> = Set() }
+
+// Only the whole picture's description and titles count. One that's deeper belongs to a part of it,
+// such as a sheet that the user has pasted in.
+fn Origin.new(svg: Str) -> Origin {
+  var origin = Origin {}
+  _ = elements.visit_all(svg, element => {
+    if element.id is some(id) and numbering.is_number(id) {
+      origin.by_boxes.add(sheet_with_box(id))
+    }
+
+    if element.depth != 1 or element.words.is_empty() { return }
+    if element.name == "desc" and origin.description is none { origin.description = element.words }
+    if element.name == "title"
+        and element.words.cut_text(" · ") is (number, some(_))
+        and is_sheet_number(number) {
+      origin.by_titles.add(number)
+    }
+  })
+
+  origin
 }
 
 // The boxes' ids say which sheet this is, even if the user has retitled it. The title only decides
 // if they've removed the ids, or pasted in another sheet's boxes.
-fn was_drawn_as(svg: Str, number: Str) -> Bool {
-  var by_boxes = Set<Text>()
-  for token in html.tokenizer(svg) {
-    if token is :start(tag) and tag.get("id") is some(id) and is_activity_number(id) {
-      by_boxes.add(sheet_with_box(id))
-    }
-  }
-
-  is_titled = outer_text(svg, "title") is some(title) and title.starts_with("{number} · ")
-  if by_boxes.has(number) {
-    by_boxes.size == 1 or is_titled
+fn Origin.is_sheet(self, number: Str) -> Bool {
+  is_titled = @by_titles.size == 1 and @by_titles.has(number)
+  if @by_boxes.has(number) {
+    @by_boxes.size == 1 or is_titled
   } else {
-    by_boxes.is_empty() and is_titled
+    @by_boxes.is_empty() and is_titled
   }
 }
 
@@ -124,26 +140,6 @@ fn sheet_with_box(box_number: Str) -> Text {
   if box_number == "A0" { return overview_number }
   (parent, position) = box_number.cut_last('.')
   if position is none { "A0" } else { parent }
-}
-
-// Returns the description or the title of the whole picture. One that's deeper belongs to a part of
-// it, such as a sheet that the user has pasted in.
-fn outer_text(svg: Str, element: Str) -> Text? {
-  var depth = 0, found: Text? = none
-  for token in html.tokenizer(svg) {
-    match token {
-      :start(tag) if not tag.is_self_closing => {
-        if depth == 1 and tag.name == element { found = "" }
-        depth += 1
-      }
-      :text(words) => if edit found is some(so_far) { so_far.add(words) }
-      :end(_) if found is not none => return found
-      :end(_) => depth -= 1
-      else => {}
-    }
-  }
-
-  none
 }
 
 expect ["A-0.svg", "A0.svg", "A12.3.svg"].all(name => is_sheet_name(name))

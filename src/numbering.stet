@@ -218,3 +218,9 @@ pub fn all_nodes(activities: [Activity]) -> List<Node> {
 
   nodes
 }
+
+// Whether a text has the form of an activity's number.
+pub fn is_number(text: Str) -> Bool {
+  positions = text.strip_prefix("A") else return false
+  positions.split('.').all(part => part.parse_digits(10) is not none)
+}

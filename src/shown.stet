@@ -1,79 +1,94 @@
-// Reads back what a sheet's file shows of its boxes. The user may have stamped it, and an editor
-// may have written it out again in its own way.
-import html
+// Reads back what a sheet's file shows of its boxes. A stamp may have added classes and tooltips
+// anywhere, so a part is known by what it holds as well as by its class.
 import ./arrows { Arrow, Role }
 import ./bundles { Bundles }
+import ./elements { Element }
+import ./numbering
 import ./spelling
 
 pub data Shown {
-  titles: Map<Text, Text> = Map(),  // The key of each box's title, by its number.
+  boxes: List<ShownBox> = [],
   ends: List<LineEnd> = [],
   bundles: Bundles = Bundles {},
-  differences: List<Text> = [],  // Their sentences, without tags.
+  differences: Set<Text> = Set(),  // Their sentences, without tags.
+  is_whole: Bool = true,           // The file hasn't been cut short.
+  has_every_line: Bool = true,     // No line has lost its tooltip or its labels.
 }
+
+// `title` is a key, and `difference_count` is the one on the box. An edit may have taken its
+// number.
+pub data ShownBox { number: Text?, title: Text, difference_count: Int }
 
 // `owner` is a box's number, or "outside".
 pub data LineEnd { owner: Text, arrow: Arrow }
 
-type Part = box(number: Text) | line | note
-
-// A part's words are in its first child that isn't a shape.
-data Reading { part: Part, depth: Int = 0, words: Text = "" }
+// Lines are painted before the boxes. An arrow that comes later may be the key's, or a stamp's.
+data Path { tooltips: List<Text>, is_surely_line: Bool }
 
 pub fn Shown.new(svg: Str) -> Shown {
-  var shown = Shown {}, open: Reading? = none
-  for token in html.tokenizer(svg) {
-    if edit open is some(reading) {
-      if reading.ends_at(token) {
-        shown.add(reading.part, spelling.tidy(reading.words))
-        open = none
-      }
-    } else if token is :start(tag) and not tag.is_self_closing {
-      open = part_begun_by(tag).map(part => Reading { part })
+  var shown = Shown {}, paths = List<Path>(), labels = Set<Text>()
+  is_whole = elements.visit_all(svg, element => {
+    if box_in(element) is some(box) { shown.boxes.push(box) }
+    if words_of(element, "label") is some(name) { labels.add(name) }
+    if words_of(element, "note") is some(note) { shown.add_note(note) }
+    if element.has_child("path") {
+      tooltips = element.children.filter(child => child.name == "title")
+      paths.push(Path {
+        tooltips: tooltips.map(child => spelling.tidy(child.words)),
+        is_surely_line: element.has_class("arrow") and shown.boxes.is_empty(),
+      })
     }
+  })
+
+  shown.is_whole = is_whole
+  for path in paths {
+    own = path.tooltips.filter(tooltip => ends_in_label(tooltip, labels))
+    if own.is_empty() and path.is_surely_line { shown.has_every_line = false }
+    shown.ends += own.flat_map(tooltip => ends_in(tooltip))
   }
 
   shown
 }
 
-fn part_begun_by(tag: html.Tag) -> Part? {
-  match try tag.get("class") {
-    "box" => :box(try tag.get("id"))
-    "arrow" => :line
-    "note" => :note
-    else => none
+fn box_in(element: Element) -> ShownBox? {
+  id = if element.id is some(given) and numbering.is_number(given) { element.id } else { none }
+  if (id is none and not element.has_class("box")) or not element.has_child("rect") { return none }
+
+  blocks = element.blocks().map(block => spelling.tidy(block.words))
+  title = spelling.key(try blocks.first())
+  ShownBox {
+    number: if element.has_class("box") { id } else { none },
+    title,
+    difference_count: blocks[1..].filter_map(words => count_in(words)).first() else 0,
   }
 }
 
-// Takes in the next token, and returns whether that completes the words.
-fn Reading.ends_at(edit self, token: html.Token) -> Bool {
-  match token {
-    :start(tag) if not tag.is_self_closing => @depth += 1
-    :text(words) => @words.add(words)
-    :end(name) => {
-      @depth -= 1
-      if name == "text" { @words.add(" ") }
-      return @depth < 0 or (@depth == 0 and not spelling.looks_empty(@words))
-    }
-    else => {}
-  }
-
-  false
+fn count_in(warning: Str) -> Int? {
+  (count, noun) = warning.cut(' ')
+  if (try noun) is "difference" | "differences" { count.to_int() } else { none }
 }
 
-fn Shown.add(edit self, part: Part, words: Str) {
-  match part {
-    :box(number) => @titles[number] = spelling.key(words)
-    :line => @ends += ends_in(words)
-    :note => {
-      (heading, some(text)) = words.cut_text(": ") else return
-      if heading != "Bundle" {
-        @differences.push(text)
-      } else if text.cut_text(" = ") is (name, some(members)) {
-        @bundles.members[name] = members.split_text(" + ").map(member => Text(member))
-      }
-    }
+// A label's or a note's rows are in its first group, unless an editor has merged the two.
+fn words_of(element: Element, class: Str) -> Text? {
+  if element.name != "g" or not element.has_class(class) { return none }
+  blocks = element.blocks()
+  first = try blocks.first()
+  spelling.tidy(if first.name == "g" { first.words } else { element.words })
+}
+
+fn Shown.add_note(edit self, note: Str) {
+  (heading, some(text)) = note.cut_text(": ") else return
+  if heading != "Bundle" {
+    @differences.add(text)
+  } else if text.cut_text(" = ") is (name, some(members)) {
+    @bundles.members[name] = members.split_text(" + ").map(member => Text(member))
   }
+}
+
+// A line's names are also on the sheet as labels, which tells its own tooltip from a stamp's.
+fn ends_in_label(tooltip: Str, labels: Set<Text>) -> Bool {
+  (_, some(rest)) = tooltip.cut_text(": ") else return false
+  labels.has(rest) or ends_in_label(rest, labels)
 }
 
 // A tooltip has an arrow sign between its ends, but a name may have one too.
@@ -94,6 +109,12 @@ fn parse_end(text: Str) -> LineEnd? {
   (owner, rest) = text.cut(' ')
   (role, name) = (try rest).cut_text(": ")
   LineEnd { owner, arrow: Arrow { role: try Role.from_name(role), name: try name } }
+}
+
+// Returns none unless just one box has this number.
+pub fn Shown.box(self, number: Str) -> ShownBox? {
+  [found] = @boxes.filter(box => box.number == number) else return none
+  found
 }
 
 // Returns a box's plain arrows, with keys for names, since two lists may spell one differently.

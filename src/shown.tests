@@ -16,7 +16,7 @@ const source = """
 fn drawn() -> Text { page.render_all(Book.new(outline.parse(source)))[1].svg }
 
 test "a title is read whole, however it's wrapped" {
-  expect Shown.new(drawn()).titles.values()
+  expect Shown.new(drawn()).boxes.map(box => box.title)
     == ["cut <r&d> \"tube\" to the length that the drawing gives", "pack"]
 }
 
