@@ -34,11 +34,13 @@ test "a new step has no box on the old sheet" {
   expect clash("- Make\n{cut}", "- Make\n{cut}{pack}", "A2") == ("A0", :no_box)
 }
 
-test "an activity may be retitled just if its number is fixed" {
+test "a retitled activity clashes, even if its number is fixed, unless just the case differs" {
   source = "- Make\n{cut}{pack}"
-  expect clash(source, source.replace("Cut", "Trim"), "A1") == ("A0", :other_activity)
-  expect clash(source, source.replace("Cut", each("CUT", "[A1] Trim", "[A1] Pack")), "A1") is none
-  expect clash(source, source.replace("Make", "Build"), each("A0", "A1")) is none
+  expect clash(source, source.replace("Cut", each("Trim", "[A1] Trim", "[A1] Pack")), "A1")
+    == ("A0", :other_activity)
+  expect clash(source, source.replace("Make", "Build"), each("A0", "A1"))
+    == ("A-0", :other_activity)
+  expect clash(source, source.replace("Cut", "CUT").replace("Make", "make"), "A1") is none
 }
 
 test "changes inside an area, and to other boxes, don't clash" {

@@ -906,3 +906,44 @@ test "a bundle whose name could end at several colons is refused" with scenarios
     }
   })
 }
+
+// Expects `--only` to refuse because of a kept sheet, and to leave the folder as it was.
+fn expect_refusal(number: Str, sheet: Str, reason: Str) {
+  names = ["A-0", "A0", "A1", "A1.1", "A2", "A2.1"]
+  before = names.map(name => read_file("out/{name}.svg"))
+  expect run_command("draw new -o out --only {number}") == CommandResult {
+    exit_code: 3,
+    stderr: "sheets: the folder's {sheet}.svg {reason}, so nothing was written: "
+      + "use --only {sheet} to draw that sheet too\n",
+  }
+
+  expect names.map(name => read_file("out/{name}.svg")) == before
+}
+
+test "only goes by a kept sheet's heading if its box isn't in the folder" with scenarios {
+  cut = "  - Cut\n    - Inspect\n      - Gauge tube\n"
+  pack = "  - Pack\n    - Inspect\n      - Check seal\n"
+  with_revisions("- Make pump\n{cut}{pack}", "- Make pump\n{pack}", () => {
+    expect run_command("draw old -o out --only A1").exit_code == 0
+    expect_refusal("A1.1", "A1", "has another title in the heading above box A1.1")
+    expect run_command("draw old -o out --only A1.1").exit_code == 0
+  })
+}
+
+test "only tells two steps of one title apart by their arrows" with scenarios {
+  incoming = "  - Inspect\n    rule: Incoming plan\n    - Measure\n      - Gauge tube\n"
+  final = "  - Inspect\n    rule: Final plan\n    - Measure\n      - Gauge pump\n"
+  with_revisions("- Make pump\n{incoming}{final}", "- Make pump\n{final}", () => {
+    expect run_command("draw old -o out").exit_code == 1
+    expect_refusal("A1.1", "A0", "has other arrows on box A1")
+    expect run_command("draw old -o out --only A1.1").exit_code == 0
+  })
+}
+
+test "only takes no other title for a box, even if its number is fixed" with scenarios {
+  source = "- Make pump\n  - [A1] Extrude\n    - [A1.1] Cut\n      - Saw\n"
+  with_revisions(source, source.replace("Cut", "Melt resin"), () => {
+    expect run_command("draw old -o out").exit_code == 0
+    expect_refusal("A1.1", "A1", "has another title on box A1.1")
+  })
+}
