@@ -39,6 +39,11 @@ pub fn Above.clash_with(self, kept_svg: Str) -> Clash? {
     Shown.new(kept_svg).is_whole and Shown.new(kept_svg).box(@box) is not none
   }
 
+  // A box that passes has the title of the activity that it will lead to.
+  claim if result is none {
+    Shown.new(kept_svg).box(@box)?.title == Shown.new(@page.svg).box(@box)?.title
+  }
+
   (kept, now) = (Shown.new(kept_svg), Shown.new(@page.svg))
   if not kept.is_whole or kept.boxes.all(box => box.number is none) { return :unreadable }
   if not kept.boxes.any(box => box.number == @box) { return :no_box }

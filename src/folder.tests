@@ -192,6 +192,11 @@ test "whatever is outside an area is kept, and whatever is inside it is treated 
   }
 }
 
+fn draw_only(book: Book, number: Str) {
+  chosen = Area.under(number)
+  replace_sheets("out", chosen, page.render_area(book, chosen), above.sheets(book, chosen))
+}
+
 test "nothing changes if anything else has the name of a sheet above the area" {
   (stranger, name) = (each(Stranger.all), each("A-0.svg", "A1.svg"))
   book = Book.new(outline.parse("- Make\n - Cut\n  - Saw\n   - Mark"))
@@ -202,12 +207,49 @@ test "nothing changes if anything else has the name of a sheet above the area" {
   io.remove("out/A1.1.svg")
   before = io.list("out")
 
-  chosen = Area.under("A1.1")
-  expect replace_sheets(
-    "out",
-    chosen,
-    page.render_area(book, chosen),
-    above.sheets(book, chosen),
-  ) fails
+  expect draw_only(book, "A1.1") fails
   expect io.list("out") == before
+}
+
+// Each is a different activity, though they all have the same step.
+table Job  | title: Str | rule: Str {
+  cut      | "Cut"      | "Plan"
+  pack     | "Pack"     | "Plan"
+  incoming | "Inspect"  | "Incoming plan"
+  final    | "INSPECT"  | "Final plan"
+}
+
+fn book_with(jobs: [Job], is_fixed: Bool) -> Book {
+  var source = "- Make\n"
+  for at, job in jobs {
+    number = if is_fixed { "[A{at + 1}]" } else { "" }
+    source.add(" - {number} {job.title}\n  rule: {job.rule}\n  - Measure\n   - Gauge {job.name}\n")
+  }
+
+  Book.new(outline.parse(source))
+}
+
+test "a kept sheet never leads to another activity's steps, unless it's a lookalike" (
+  was: Job,
+  now: Job,
+  was_beside: Set<Job>,
+  now_beside: Set<Job>,
+  is_fixed: Bool,
+) {
+  (old_jobs, new_jobs) = (Set.of([was] + was_beside.keys()), Set.of([now] + now_beside.keys()))
+  (old_book, new_book) =
+    (book_with(old_jobs.keys(), is_fixed), book_with(new_jobs.keys(), is_fixed))
+  drawn = each(Area.whole, Area.under("A0"), Area.under("A1"))
+  replace_sheets("out", drawn, page.render_area(old_book, drawn))
+
+  // README.md's lookalikes have one title, and either no box or no twin to be told apart by.
+  twins = Set.of([Job.incoming, Job.final])
+  is_lookalike = twins.has(was)
+    and twins.has(now)
+    and (drawn == :under("A1") or not (old_jobs.has_all(twins) or new_jobs.has_all(twins)))
+  if was == now or is_lookalike {
+    expect draw_only(new_book, "A1.1") succeeds
+  } else {
+    expect draw_only(new_book, "A1.1") fails OutOfDate { .. }
+  }
 }

@@ -171,18 +171,12 @@ def wrong_sheet_above(area, old_process, old, new_process, new):
     """The highest of the old list's sheets that would be wrong about the new list's area, if any.
     Activities are given by number, and no two in a list have the same title.
     """
-    def titles(activities, sheet):
-        return {activity["title"] for number, activity in activities.items() if boxes_down_to(number)[-1][0] == sheet}
-
     for sheet, box in boxes_down_to(area):
-        if not titles(old, sheet):
+        if not any(boxes_down_to(number)[-1][0] == sheet for number in old):
             continue
-        if box not in old:
+        if box not in old or old[box]["title"] != new[box]["title"]:
             return sheet
         was, now = old[box], new[box]
-        has_moved = was["title"] in titles(new, sheet) or now["title"] in titles(old, sheet)
-        if was["title"] != now["title"] and (has_moved or not (now["fixed"] or box == "A0")):
-            return sheet
         if box == area and old_process.plain(was["arrows"]) != new_process.plain(now["arrows"]):
             return sheet
         if box == area and any(a - b for a, b in zip(old_process.differences(was), new_process.differences(now))):
