@@ -55,6 +55,6 @@
 - The name that a sheet was drawn with is read from its boxes' ids, so retitling a sheet or a copy makes no difference. If an edit has removed the ids, or added another sheet's, the number in the SVG title decides. A file with neither is mine.
 - Nothing in the folder changes if a file of mine has a name that a sheet needs, or if a file with a sheet's name can't be read. With `--only`, that goes for the area's names, and the sheets above it have to be readable too.
 - `--only` checks the list first, and then its number. `A-0`, `a1` and `A01` aren't the numbers of activities. A missing folder is made, and gets just the area's sheets.
-- To `--only`, a box above the area is still the same activity if its title is the same, whatever the case. With a fixed number, and for A0, it may be retitled, unless either title has moved to or from another box on that sheet.
+- The heading that `--only` compares is the one drawn on the sheet, and not the SVG title. It isn't looked at if the sheet's own box is in the folder.
 - A sheet above the area is edited too far if it's cut short, or if the box on the way is there twice, or has lost its id, its class or its words. Where that box's arrows count, so is one on which any line has lost its tooltip or a label, and where its marks count, one whose notes don't add up to the count on the box. Rings aren't looked at.
 - A write that fails may leave only some of the sheets.

@@ -109,11 +109,18 @@ The report and the exit code cover just the differences between the area's sheet
 
 The sheets above the area have to stay right about it. So nothing is written, and `draw` names the sheet and exits with 3, if in the folder:
 - A file has the name of a sheet above the area, and can't be compared, because it's your own or has been edited too far. A missing sheet is no obstacle.
-- A box on the way down to the area is missing, or is another activity's, as after a renumbering. A box with another title counts as another activity's unless its number is fixed.
+- A box on the way down to the area, A0 included, is missing, or hasn't the list's title, even if its number is fixed. Case is ignored, as it is in names.
+- Such a box shares its title with another on its sheet, as kept or as now listed, and has other arrows than the list gives it.
+- A sheet on the way whose own box isn't in the folder isn't headed with the list's title.
 - The area's own box has other arrows than the list now gives it, once bundles are expanded.
 - That box has a mark for a difference that you've since mended. A new difference is no obstacle, and is marked on just the area's own sheet.
 
 Then move your own file away, or draw the wider area that the message names. Or, to keep more stamps, draw into another folder, copy over the sheets that `changes` says to reissue, and remove those to withdraw.
+
+Some lookalikes can't be told apart, so `--only` takes one for the other:
+- Two steps on one sheet with the same title and the same arrows.
+- Above the area's own box, a step that takes the number and the title of another, if neither the kept sheet nor the list has both. It looks like the old step with new arrows.
+- Two activities with the same title, if the sheet that has their box isn't in the folder.
 
 Those sheets are read from their boxes, tooltips, labels and notes. Added classes, added tooltips and namespace prefixes make no difference to any `draw`. A name with ` + ` or ` = ` in a bundle's note can hide a change to that bundle.
 

@@ -1,3 +1,4 @@
+import ./outline
 import ./stamps { Stamp }
 
 fn book_of(source: Str) -> Book { Book.new(outline.parse(source)) }
@@ -116,9 +117,10 @@ const marked = """
       input: Tube
   """
 
-// Each of these changes something that A0's sheet says of box A1.
+// Each of these changes something that A0's sheet says of itself, or of box A1.
 fn revisions_of_marked() -> List<Text> {
   [
+    marked.replace("Make", "Build"),
     marked.replace("Cut", "Trim"),
     marked.replace("Bolt", "Screw"),
     marked.replace("rule: Plan", ""),
@@ -128,7 +130,7 @@ fn revisions_of_marked() -> List<Text> {
 }
 
 fn clash_on_a0(kept_svg: Str, new_source: Str) -> Clash? {
-  sheets(book_of(new_source), :under("A1"))[1].clash_with(kept_svg)
+  sheets(book_of(new_source), :under("A1"))[1].clash_with(kept_svg, lacks_own_box: true)
 }
 
 fn marked_a0() -> Text { page.render_all(book_of(marked))[1].svg }

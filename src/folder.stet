@@ -81,7 +81,9 @@ fn check_kept(folder: io.Folder, sheet: Above) {
   name = sheet.page.file_name
   if not folder.exists(name) { return }
   if not is_own_sheet(folder, name) { fail InTheWay { file_name: name } }
-  if sheet.clash_with(folder.read(name).utf8_lossy()) is some(clash) {
+
+  lacks_own_box = sheet.outer_file is some(outer) and not folder.exists(outer)
+  if sheet.clash_with(folder.read(name).utf8_lossy(), lacks_own_box) is some(clash) {
     fail OutOfDate { sheet: sheet.page.number, box: sheet.box, clash }
   }
 }

@@ -7,6 +7,7 @@ import ./numbering
 import ./spelling
 
 pub data Shown {
+  heading: Text? = none,  // Its key.
   boxes: List<ShownBox> = [],
   ends: List<LineEnd> = [],
   bundles: Bundles = Bundles {},
@@ -28,6 +29,7 @@ data Path { tooltips: List<Text>, is_surely_line: Bool }
 pub fn Shown.new(svg: Str) -> Shown {
   var shown = Shown {}, paths = List<Path>(), labels = Set<Text>()
   is_whole = elements.visit_all(svg, element => {
+    if shown.heading is none { shown.heading = heading_in(element) }
     if box_in(element) is some(box) { shown.boxes.push(box) }
     if words_of(element, "label") is some(name) { labels.add(name) }
     if words_of(element, "note") is some(note) { shown.add_note(note) }
@@ -48,6 +50,13 @@ pub fn Shown.new(svg: Str) -> Shown {
   }
 
   shown
+}
+
+fn heading_in(element: Element) -> Text? {
+  if element.name != "text" { return none }
+  words = spelling.tidy(element.words)
+  (number, some(_)) = words.cut_text(" · ") else return none
+  if numbering.is_number(number) { spelling.key(words) } else { none }
 }
 
 fn box_in(element: Element) -> ShownBox? {
@@ -116,6 +125,8 @@ pub fn Shown.box(self, number: Str) -> ShownBox? {
   [found] = @boxes.filter(box => box.number == number) else return none
   found
 }
+
+pub fn Shown.repeats(self, title: Str) -> Bool { @boxes.count(box => box.title == title) > 1 }
 
 // Returns a box's plain arrows, with keys for names, since two lists may spell one differently.
 pub fn Shown.arrows_on(self, box: Str) -> Set<Arrow> {
