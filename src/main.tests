@@ -947,3 +947,20 @@ test "only takes no other title for a box, even if its number is fixed" with sce
     expect_refusal("A1.1", "A1", "has another title on box A1.1")
   })
 }
+
+test "only writes nothing if the kept box would hide a new difference" with scenarios {
+  source = """
+    - Make pump
+      rule: Bonding WI
+      - Assemble
+        rule: Bonding WI
+        - Bond hub
+          rule: Bonding WI
+          equipment: UV lamp
+    """
+
+  with_revisions(source, source.replace("      rule: Bonding WI\n", ""), () => {
+    expect run_command("draw old -o out").exit_code == 1
+    expect_refusal("A1", "A0", "has no mark for a new difference at box A1")
+  })
+}
