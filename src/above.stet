@@ -50,6 +50,11 @@ pub fn Above.clash_with(self, kept_svg: Str, lacks_own_box: Bool = false) -> Cla
     Shown.new(kept_svg).box(@box)?.title == Shown.new(@page.svg).box(@box)?.title
   }
 
+  // The area's own box only passes with the marks that a full draw would give it.
+  claim if result is none and @is_parent {
+    Shown.new(kept_svg).marked_on(@box) == Shown.new(@page.svg).marked_on(@box)
+  }
+
   (kept, now) = (Shown.new(kept_svg), Shown.new(@page.svg))
   if not kept.is_whole or kept.boxes.all(box => box.number is none) { return :unreadable }
   if lacks_own_box and kept.heading != now.heading { return :other_heading }

@@ -81,13 +81,19 @@ test "a box's arrows are the same wherever they come from" {
   expect clash(was, "{was} - Extrude\n  output: Tube".replace("Cut", "[A1] Cut"), "A1") is none
 }
 
-test "a difference may appear or change its tag, but a kept mark has to stay true" {
+test "a box clashes just if its differences have changed, whatever their tags are" {
+  steps = ["input: Tube", "", "input: Tube, Glue", "input: Glue", "rule: Tube"]
+  (was, now) = (each(steps), each(steps))
+  retagged = with_arrows("input: TUBE", now).replace("Make", "Make\n rule: Plan")
+  found = clash(with_arrows("input: Tube", was), retagged, "A1")
+  if was == now { expect found is none } else { expect found?.0 == "A0" }
+}
+
+test "a mended difference clashes, and a new one further down doesn't" {
   right = agreeing("input: Tube")
   wrong = with_arrows("input: Tube", each("", "input: Tube, Glue", "rule: Tube"))
-  expect clash(right, wrong, "A1") is none
-  expect clash(wrong, wrong.replace("Make", "Make\n rule: Plan").replace("Tube", "TUBE"), "A1")
-    is none
   expect clash(wrong, right, "A1") == ("A0", :old_mark)
+  expect clash(right, right.replace("- Mark", "- Mark\n    rule: Plan"), "A1") is none
 }
 
 test "the top activity's arrows are on the overview" {

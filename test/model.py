@@ -179,6 +179,6 @@ def wrong_sheet_above(area, old_process, old, new_process, new):
         was, now = old[box], new[box]
         if box == area and old_process.plain(was["arrows"]) != new_process.plain(now["arrows"]):
             return sheet
-        if box == area and any(a - b for a, b in zip(old_process.differences(was), new_process.differences(now))):
+        if box == area and old_process.differences(was) != new_process.differences(now):
             return sheet
     return None
