@@ -113,7 +113,7 @@ The sheets above the area have to stay right about it. So nothing is written, an
 - Such a box shares its title with another on its sheet, as kept or as now listed, and has other arrows than the list gives it.
 - A sheet on the way whose own box isn't in the folder isn't headed with the list's title.
 - The area's own box has other arrows than the list now gives it, once bundles are expanded.
-- That box has a mark for a difference that you've since mended. A new difference is no obstacle, and is marked on just the area's own sheet.
+- That box isn't marked with just the differences that the list now gives it, because you've added one or mended one. Older tags, and new differences further down, are no obstacle.
 
 Then move your own file away, or draw the wider area that the message names. Or, to keep more stamps, draw into another folder, copy over the sheets that `changes` says to reissue, and remove those to withdraw.
 

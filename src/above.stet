@@ -17,6 +17,7 @@ pub table Clash  | message: Str {
   other_heading  | "has another title in the heading above"
   other_arrows   | "has other arrows on"
   old_mark       | "marks a difference that's been mended at"
+  new_mark       | "has no mark for a new difference at"
 }
 
 // Returns them from the overview down.
@@ -69,9 +70,8 @@ pub fn Above.clash_with(self, kept_svg: Str, lacks_own_box: Bool = false) -> Cla
   }
 
   if not @is_parent { return none }
-  if kept_box.difference_count != kept.marked_on(@box).size { return :unreadable }
-
-  // A new difference doesn't clash, since it's marked on the area's own sheet.
-  if not now.marked_on(@box).has_all(kept.marked_on(@box)) { return :old_mark }
-  none
+  (kept_marks, marks) = (kept.marked_on(@box), now.marked_on(@box))
+  if kept_box.difference_count != kept_marks.size { return :unreadable }
+  if kept_marks == marks { return none }
+  if marks.has_all(kept_marks) { :new_mark } else { :old_mark }
 }

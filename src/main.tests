@@ -726,8 +726,9 @@ test "only replaces and removes its area's sheets, and keeps the other stamps" w
     stamped = draw_and_stamp()
     approved = read_file("out/A1.2.svg") else panic("Fit seal has a sheet")
     write_file("out/A1.2.2027.svg", approved)
-    write_file("list", "- Make pump\n - [A1] Assemble\n  input: Parts\n  output: Pump\n  - Glue")
-    expect run_command("draw list -o out --only A1").exit_code == 1
+    arrows = "   input: Parts\n   output: Pump\n"
+    write_file("list", "- Make pump\n - [A1] Assemble\n{arrows}  - Glue\n{arrows}")
+    expect run_command("draw list -o out --only A1").exit_code == 0
     expect run_command("draw list -o full").exit_code == 1
 
     expect pump_files("out") == stamped[..2] + [read_file("full/A1.svg"), none] + stamped[4..]
