@@ -76,6 +76,25 @@ test "a box's arrows are compared with each sheet's own bundles expanded" {
   expect clash(was, was.replace("Bolt", "Screw"), "A1") == ("A0", :other_arrows)
 }
 
+test "a sign in a bundle's name or its members hides no change" {
+  (was, now) = each(
+    ("bundle Kit = 7: Nut, Bolt", "bundle Kit = 7: Nut, Screw"),
+    ("bundle Kit = 7: Resin + hardener", "bundle Kit = 7: hardener + Resin"),
+    ("bundle Kit = 7: Nut + Bolt, Nut", "bundle Kit = 7: Nut, Bolt"),
+  )
+
+  expect clash(agreeing("input: Kit = 7", was), agreeing("input: Kit = 7", now), "A1")
+    == ("A0", :other_arrows)
+}
+
+test "a sign in a name causes no refusal" {
+  was = agreeing("input: Kit", "bundle Kit: Resin + hardener")
+  expect clash(was, agreeing("input: Resin + hardener"), "A1") is none
+
+  labeled = agreeing("output: Flow label →")
+  expect clash(labeled, "{labeled} - Stick\n  input: Flow label →", "A1") is none
+}
+
 test "a box's arrows are the same wherever they come from" {
   was = agreeing("input: Tube")
   expect clash(was, "{was} - Extrude\n  output: Tube".replace("Cut", "[A1] Cut"), "A1") is none

@@ -965,3 +965,13 @@ test "only writes nothing if the kept box would hide a new difference" with scen
     expect_refusal("A1", "A0", "has no mark for a new difference at box A1")
   })
 }
+
+test "an arrow sign at either end of a name hides no change" with scenarios {
+  arrow = each("output: → Scrap", "input: Flow label →")
+  source = "- Make\n  {arrow}\n  - Cut\n    {arrow}\n    - Saw\n      {arrow}\n"
+  with_revisions(source, "- Make\n  - Cut\n    - Saw\n", () => {
+    expect run_command("draw old -o out").exit_code == 0
+    expect_refusal("A1", "A0", "has other arrows on box A1")
+    expect run_command("draw old -o out --only A1").exit_code == 0
+  })
+}
