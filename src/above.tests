@@ -1,3 +1,4 @@
+import ./arrows { Role }
 import ./outline
 import ./stamps { Stamp }
 
@@ -198,4 +199,84 @@ test "an edit that removes what a box is compared by never hides a change" {
 test "a sheet that's been cut short always clashes" (size: Size) {
   svg = marked_a0().trim_end()
   expect clash_on_a0(svg.first_bytes(size % svg.size), marked) is not none
+}
+
+// Whatever a tooltip or a note has between its names.
+table Sign   | text: Str {
+  nothing    | ""
+  arrow      | "→"
+  plus       | "+"
+  equals     | "="
+  colon      | ":"
+  quote      | "\""
+  line_end   | "→ A1 input:"
+  edge_end   | "→ outside output:"
+  lost       | "\" on box A1 disappears on its detail sheet."
+  added      | "\" on detail sheet A1 isn't on its box."
+  not_in_xml | "\u{fffe}"
+}
+
+data Signs { before: Sign, between: Sign, after: Sign }
+
+fn Signs.around(self, first: Str, second: Str) -> Text {
+  "“{@before.text} {first} {@between.text} {second} {@after.text}”"
+}
+
+type Listing = directly | in_bundle | in_inner_bundle
+
+// The ways that lists may differ while box A1 has the same arrows. With a partner, the next box is
+// at the other end of one of them.
+data Layout { listing: Listing, in_bundle_names: Signs, has_partner: Bool }
+
+fn Layout.list_with(self, role: Role, on_box: [Text], on_step: [Text]) -> Text {
+  (kit, small) = (@in_bundle_names.around("big", "kit"), @in_bundle_names.around("small", "kit"))
+  names = on_box.join(", ")
+  (listed, bundles) = match @listing {
+    :directly => (names, "")
+    :in_bundle => (kit, "bundle {kit}: {names}")
+    :in_inner_bundle =>
+      (kit, "bundle {kit}: {small}, {on_box[0]}\nbundle {small}: {on_box.reversed().join(", ")}")
+  }
+
+  other_end = if role is :output { Role.rule } else { Role.output }
+  partner = if @has_partner { "  {other_end.name}: {on_box[0]}\n" } else { "" }
+  with_arrows("{role.name}: {listed}", "{role.name}: {on_step.join(", ")}", partner + bundles)
+    .replace("- Cut", "- [A1] Cut")
+}
+
+// A bit for each of three names, which says whether it's listed.
+type Picks = Int where 0 <= it < 8
+
+test "whatever signs its names have, a box clashes just if its arrows or its marks have changed" (
+  role: Role,
+  signs: (Signs, Signs),
+  layouts: (Layout, Layout),
+  on_box: Picks,
+  on_step: Picks,
+) {
+  names = [
+    signs.0.around("nut", "hex"),
+    signs.1.around("long", "bolt"),
+    signs.1.around("bolt", "long"),
+  ]
+  first = signs.0.around("hex", "nut")
+  was = layouts.0.list_with(role, picked(first, names, on_box), picked(first, names, on_step))
+  for (box_edit, step_edit) in [(0, 0), (1, 1), (2, 2), (6, 6), (2, 0), (0, 4), (0, 6)] {
+    now = layouts.1.list_with(
+      role,
+      picked(first, names, on_box ^ box_edit),
+      picked(first, names, on_step ^ step_edit),
+    )
+
+    expect (clash(was, now, "A1") is none) == (box_edit == 0 and step_edit == 0)
+  }
+}
+
+fn picked(first: Text, names: [Text], bits: Int) -> List<Text> {
+  var chosen: List<Text> = [first]
+  for at, name in names {
+    if (bits >> at) & 1 == 1 { chosen.push(name) }
+  }
+
+  chosen
 }
