@@ -122,7 +122,10 @@ Some lookalikes can't be told apart, so `--only` takes one for the other:
 - Above the area's own box, a step that takes the number and the title of another, if neither the kept sheet nor the list has both. It looks like the old step with new arrows.
 - Two activities with the same title, if the sheet that has their box isn't in the folder.
 
-Those sheets are read from their boxes, tooltips, labels and notes. Added classes, added tooltips and namespace prefixes make no difference to any `draw`. A name with ` + ` or ` = ` in a bundle's note can hide a change to that bundle.
+Those sheets are read from their boxes, tooltips, labels and notes. Added classes, added tooltips and namespace prefixes make no difference to any `draw`, and a name may have any sign, such as `→`, `+` or `=`. But a drawn sheet can't settle these:
+- A bundle's note reads the same for one member `Resin + hardener` as for the two members `Resin` and `hardener`. It's read as the list now has it, unless a line at that box, or a difference on that sheet, names them the other way. So splitting or joining such a member can go unnoticed, though `changes` lists it.
+- The note `A = B = C` may be for the bundle `A` or the bundle `A = B`. If the sheet has both names, it's taken for the one that the list declares, or else the longer.
+- If a changed note can be cut into the box's names in several ways, one of them is chosen, and an unchanged box may then be refused. So may one whose tooltip can be cut into two of the sheet's labels in several ways, which takes names such as `Tube → A1 input: Tube`, or that has an added tooltip worded just like a line between two of those labels.
 
 ## What's proved and what's tested
 

@@ -1,14 +1,19 @@
 // The sheets above an area aren't drawn with it, so the ones in the folder may be from an older
 // list. This finds out whether they'd still be right about the area's new sheets.
 import ./area { Area }
+import ./arrows { Arrow }
 import ./book { Book, Sheet }
+import ./bundles { Bundles }
+import ./footer
+import ./numbering { Node }
 import ./page { Page }
-import ./shown { Shown }
+import ./shown { Listed, Shown }
+import ./spelling
 
 // A sheet as it would be drawn now, and its box that leads down to the area. `is_parent` says
 // whether that's the box of the area's own top sheet. `outer_file` is the sheet before it on the
 // way.
-pub data Above { page: Page, box: Text, is_parent: Bool, outer_file: Text? }
+pub data Above { page: Page, box: Text, listed: Listed, is_parent: Bool, outer_file: Text? }
 
 pub table Clash  | message: Str {
   unreadable     | "has been edited too far to compare"
@@ -28,6 +33,7 @@ pub fn sheets(book: Book, area: Area) -> List<Above> {
     found.push(Above {
       page: page.render(book, sheet),
       box: box.number(),
+      listed: listed_for(book, sheet, box),
       is_parent: box.number() == top,
       outer_file: found.last()?.page.file_name,
     })
@@ -38,8 +44,25 @@ pub fn sheets(book: Book, area: Area) -> List<Above> {
   found
 }
 
-// Both files are read in the same way, so one that's up to date never clashes. A sheet whose own
-// box isn't in the folder has only its heading to say which activity it details.
+fn listed_for(book: Book, sheet: Sheet, box: Node) -> Listed {
+  plain = book.process.bundles.expand_all(book.activity(box).arrows.keys())
+  Listed {
+    arrows: Set.of(plain.map(arrow => Arrow { role: arrow.role, name: drawn_key(arrow.name) })),
+    bundles: Bundles {
+      members: Map.of(
+        footer.noted_bundles(book, sheet),
+        ((name, members)) => (drawn_key(name), members.map(member => drawn_key(member))),
+      ),
+    },
+  }
+}
+
+// A list may have two characters that XML forbids, and a sheet has U+FFFD for them.
+fn drawn_key(name: Str) -> Text {
+  spelling.key(name.replace("\u{fffe}", "\u{fffd}").replace("\u{ffff}", "\u{fffd}"))
+}
+
+// A sheet whose own box isn't in the folder has only its heading to say which activity it details.
 pub fn Above.clash_with(self, kept_svg: Str, lacks_own_box: Bool = false) -> Clash? {
   // A sheet only passes if it's whole, and its box was found there.
   claim if result is none {
@@ -66,7 +89,9 @@ pub fn Above.clash_with(self, kept_svg: Str, lacks_own_box: Bool = false) -> Cla
   // Steps that share a title can only be told apart by their arrows.
   if @is_parent or kept.repeats(kept_box.title) or now.repeats(kept_box.title) {
     if not kept.has_every_line { return :unreadable }
-    if kept.arrows_on(@box) != now.arrows_on(@box) { return :other_arrows }
+
+    // A sheet that's up to date passes, even if its words could be read in another way.
+    if kept != now and kept.arrows_on(@box, @listed) != @listed.arrows { return :other_arrows }
   }
 
   if not @is_parent { return none }

@@ -88,6 +88,30 @@ test "a sign in a bundle's name or its members hides no change" {
     == ("A0", :other_arrows)
 }
 
+test "one member isn't taken for two if a line or a difference shows which it is" {
+  (one, two) = ("bundle Kit: Nut + Bolt", "bundle Kit: Nut, Bolt")
+  (was, now) = each((one, two), (two, one))
+  expect clash(agreeing("input: Kit", was), agreeing("input: Kit", now), "A1")
+    == ("A0", :other_arrows)
+
+  maker = "- Make\n - Turn\n  output: Nut + Bolt\n - Fit\n  input: Kit\n  - Screw\n   input: Kit\n"
+  expect clash("{maker}{one}", "{maker}{two}", "A2") == ("A0", :other_arrows)
+}
+
+test "a box may have two names, and also the two joined by a sign" {
+  listings = [
+    "input: Kit\nbundle Kit: Nut, Bolt, Nut + Bolt",
+    "input: Kit\nbundle Kit: Nut + Bolt, Bolt, Nut",
+    "input: Kit, Nut + Bolt\nbundle Kit: Nut, Bolt",
+    "input: Kit, Nut, Bolt\nbundle Kit: Nut + Bolt",
+    "input: Nut, Nut = Bolt\nbundle Nut = Bolt: Nut + Bolt, Bolt",
+    "input: Nut, Bolt, Nut + Bolt",
+  ]
+
+  step = "input: Nut, Bolt, Nut + Bolt"
+  expect clash(with_arrows(each(listings), step), with_arrows(each(listings), step), "A1") is none
+}
+
 test "a sign in a name causes no refusal" {
   was = agreeing("input: Kit", "bundle Kit: Resin + hardener")
   expect clash(was, agreeing("input: Resin + hardener"), "A1") is none

@@ -18,17 +18,19 @@ pub fn Footer.new(book: Book, sheet: Sheet, width: Int) -> Footer {
   footer
 }
 
-// Spells out each bundle on the sheet or on its parent box, so that a reader can compare the two.
-fn bundle_notes(book: Book, sheet: Sheet) -> List<Text> {
+// Returns each bundle on the sheet or on its parent box. They're spelled out, so that a reader can
+// compare the two.
+pub fn noted_bundles(book: Book, sheet: Sheet) -> List<(Text, List<Text>)> {
   var names = List<Text>()
   if sheet.subject is some(node) { names = book.activity(node).arrows.map(arrow => arrow.name) }
   names += sheet.wiring.ports.map(port => port.arrow.name)
 
   bundles = book.process.bundles
-  bundles.within(names).keys().filter_map(name => {
-    members = try bundles.members.get(name)
-    "Bundle: {name} = {members.join(" + ")}"
-  })
+  bundles.within(names).keys().filter_map(name => (name, try bundles.members.get(name)))
+}
+
+fn bundle_notes(book: Book, sheet: Sheet) -> List<Text> {
+  noted_bundles(book, sheet).map(((name, members)) => "Bundle: {name} = {members.join(" + ")}")
 }
 
 fn Footer.add_notes(edit self, notes: [Text], ink: Ink, width: Int) {

@@ -22,10 +22,12 @@ test "a title is read whole, however it's wrapped" {
 
 test "a box's arrows and marks are read from the tooltips and the notes" {
   shown = Shown.new(drawn())
-  expect shown.arrows_on("A7")
-    == Set.of(["nut", "bolt", "dc → ac"].map(name => Arrow { role: :input, name }))
-  expect shown.marked_on("A7").keys() == ["the input \"bolt\"", "the rule \"plan\""]
-  expect shown.arrows_on("A8").is_empty() and shown.marked_on("A8").is_empty()
+  arrows = Set.of(["nut", "bolt", "dc → ac"].map(name => Arrow { role: :input, name }))
+  listed = Listed { arrows, bundles: Bundles {} }
+  expect shown.arrows_on("A7", listed) == arrows
+  expect shown.marked_on("A7").map(marked => (marked.arrow.role, marked.arrow.name, marked.is_lost))
+    == [(Role.input, "bolt", true), (Role.rule, "plan", false)]
+  expect shown.arrows_on("A8", listed).is_empty() and shown.marked_on("A8").is_empty()
 }
 
 test "stamps and an editor's way of writing make no difference" {

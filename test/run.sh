@@ -58,6 +58,21 @@ expect_exit 0 "$PROGRAM" draw long -o chain --only A20001
 expect_text chain/A20001.svg 'New detail'
 expect_text chain/A0.svg Approved
 
+# A kept note of 5,000 members with signs in them is read back, in another order than the list's.
+kit() {
+  awk -v first="$1" -v step="$2" 'BEGIN {
+    printf "bundle Mix = 1: Base"
+    for (i = 0; i < 5000; i++) printf ", Resin %d + hardener = →", first + i * step
+    print "\n- Top\n  - Mix\n    input: Mix = 1\n    - Stir\n      input: Mix = 1"
+  }' > kit
+}
+kit 1 1
+expect_exit 1 "$PROGRAM" draw kit -o mix
+kit 5000 -1
+expect_exit 0 "$PROGRAM" draw kit -o mix --only A1
+kit 2 1
+expect_exit 3 "$PROGRAM" draw kit -o mix --only A1
+
 expect_exit 2 "$PROGRAM" draw long -o unmade --only ''
 test ! -e unmade
 
