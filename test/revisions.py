@@ -8,8 +8,11 @@ import re
 import shutil
 import subprocess
 from pathlib import Path
+from xml.etree import ElementTree
 
 from model import ROLES, Process, changes, in_area, in_order, random_list, with_some_numbers, wrong_sheet_above
+
+SVG = "{http://www.w3.org/2000/svg}"
 
 
 def run_program(*arguments):
@@ -71,8 +74,23 @@ def check_changes(old_name, old, new_name, new):
     assert run_program("changes", old_name, new_name) == (1 if reissue or withdraw else 0, "\n".join(lines) + "\n")
 
 
+def with_stamp(svg):
+    """Python's XML library saves the sheet with namespace prefixes."""
+    root = ElementTree.fromstring(svg)
+    for group in list(root.iter(f"{SVG}g")):
+        group.set("class", f"{group.get('class', '')} approved")
+        group.insert(0, ElementTree.Element(f"{SVG}title"))
+        group[0].text = "Approved by QA"
+    ElementTree.SubElement(root, f"{SVG}text").text = "Approved"
+    return ElementTree.tostring(root)
+
+
 def check_areas(old, new_name, new):
-    stamped = {number: svg.replace(b"</svg>", b"<text>Approved</text></svg>") for number, svg in old[2].items()}
+    for stamp in [lambda svg: svg.replace(b"</svg>", b"<text>Approved</text></svg>"), with_stamp]:
+        check_stamped_areas(old, {number: stamp(svg) for number, svg in old[2].items()}, new_name, new)
+
+
+def check_stamped_areas(old, stamped, new_name, new):
     report = re.findall(r"(D\d+ \(line (\d+)\): .*\n)", run_program("check", new_name)[1])
     for area in new[2].keys() - {"A-0"}:
         shutil.rmtree("out")
