@@ -1,8 +1,7 @@
 # Notes
 
 ## Open questions about the spec
-- **Should `--only` go ahead when it would leave the sheet above its area wrong?** The ticket keeps that sheet as it is, but after a renumbering its box would lead to another activity (rule 3). If the box's arrows have changed, it would disagree with the new sheet unmarked, and if a difference has been mended, it would still mark it (rule 2). The rules outrank the ticket, so in those cases nothing is written, and the exit code is 3. The last case is the mildest, and could be a warning instead.
-- **Is a way to draw one sheet alone wanted?** When just a box on A0 has changed, the smallest area that has that sheet is nearly the whole folder.
+- **Should `--only` ignore case after a digit in a title?** The ticket compares titles "ignoring case", but rule 8 keeps "5 mW" apart from "5 MW". The rule outranks the ticket, so a box "Step 1 Cut" that's now listed as "STEP 1 CUT" is refused.
 
 ## Rules that must always hold
 1. Every arrow meets the side that belongs to its role: inputs on the left, rules on top, outputs on the right and equipment at the bottom.

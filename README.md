@@ -131,7 +131,7 @@ Those sheets are read from their boxes, tooltips, labels and notes. Added classe
 
 The proofs start from the activities, numbers, arrows and bundles that were read from the list, and stop before the SVG is written. They're about runs that finish. That the program doesn't stop on a valid list is only tested.
 
-They're also about sheets that are all drawn from one list. Nothing is proved about whether the sheets that `--only` keeps still agree with the new ones, or link to the right activities. The check for that is only tested, and REVIEWS.md has cases that it misses.
+They're also about sheets that are all drawn from one list. That the sheets which `--only` keeps still agree with the new ones, and link to the right activities, is only tested, apart from what's under Kept sheets.
 
 **Proved**
 - **Sides.** In the layout, every line meets its box on the side of its role, squarely and from outside. The boxes go down the diagonal, and don't overlap. Drawing the layout as SVG, with its curves and arrowheads, is only tested, and so is which edge of the sheet an outside arrow ends on.
@@ -145,13 +145,14 @@ They're also about sheets that are all drawn from one list. Nothing is proved ab
 - **Sheets that changed.** Given both lists' drawn sheets, those chosen to reissue are just the ones that are new or differ in any byte, and those to withdraw are just the ones that are gone. Their order, printing them, the lines about activities and the exit code are only tested.
 - **Files.** A file is only removed if it has been recognized as one of this program's sheets, and the recognizing is over before any is removed. A sheet is only written under its own name, and only if that's free. No other code changes a file, and no command but `draw` does. Recognizing a sheet, and telling it from a renamed copy, is only tested, and so is that every old sheet goes and every new one is written.
 - **Areas.** Each sheet that `--only` writes is, byte for byte, the one that a full `draw` makes of that list. It never writes or removes a sheet outside the area, which is just that activity's sheet and those below it, and never A-0. Keeping your own files and copies rests on recognizing sheets, as under Files. Refusing a number that has no sheet is only tested, and so are the area's report and exit code.
+- **Kept sheets.** Given the sheets above an area, no file is removed or written until each of them has been found missing, or has passed a comparison. To pass, it has to read back as whole, with the box on the way. That box has to read back with the same title as on a new drawing, and the area's own box with the same differences. Choosing those sheets and reading them back are only tested, and so are comparing arrows and headings, and going ahead when nothing is wrong.
 
 src/agreement.stet defines a right sheet for these proofs, and `stet prove --list-claims` prints every claim.
 
 **Checked on every run:** the search for the order of flow gives every step a place. If it didn't, the program would stop before writing anything.
 
 **Only tested**
-- Reading the list: indents, quotes, mistakes, and which spellings are one name, including where case counts.
+- Reading the list: indents, quotes, where a bundle's name ends, mistakes, and which spellings are one name, including where case counts.
 - test/read_back.py draws the example, some awkward lists and 120 random processes, half of them again with fixed and retired numbers, reads the SVG files back, and compares them with a separate model, test/model.py. It checks:
   - every word of the headings, boxes, labels, notes and reports, and every link
   - that each line joins the right ends on the right sides, and that following its ink leads nowhere else
