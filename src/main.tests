@@ -975,3 +975,106 @@ test "an arrow sign at either end of a name hides no change" with scenarios {
     expect run_command("draw old -o out --only A1").exit_code == 0
   })
 }
+
+// An earlier version of the program drew these, so they also show that approved sheets can still be
+// read. The first has since lost a line's tooltip, and the second its note on a difference.
+const without_tooltip: [u8] = embed "golden/A0-no-tooltip.svg"
+const without_note: [u8] = embed "golden/A0-no-note.svg"
+const with_unit: [u8] = embed "golden/A0-unit-in-title.svg"
+const with_signs: [u8] = embed "golden/A0-signs-in-bundle.svg"
+
+fn with_kept_a0(svg: [u8], new_source: Str, scene: fn()) {
+  scenarios.run(main, autostart: false, files: [("out/A0.svg", svg), ("new", new_source)], scene)
+}
+
+test "a line that has lost its tooltip doesn't hide that the list has dropped it" with scenarios {
+  with_kept_a0(without_tooltip, "- Make pump\n  - Cut\n    - Saw\n", () => {
+    expect_refusal("A1", "A0", "has been edited too far to compare box A1")
+  })
+}
+
+test "a note that's been removed doesn't hide that its box still counts a difference"
+    with scenarios {
+  with_kept_a0(without_note, "- Make pump\n  - Bond hub\n    - Cure\n", () => {
+    expect_refusal("A1", "A0", "has been edited too far to compare box A1")
+  })
+}
+
+test "a kept box's title ignores case, except after a digit" with scenarios {
+  with_kept_a0(with_unit, "- Make pump\n  - Mark at 5 MW\n    - Aim laser\n", () => {
+    expect_refusal("A1", "A0", "has another title on box A1")
+
+    write_file("new", "- Make pump\n  - MARK AT 5 mW\n    - Aim laser\n")
+    expect run_command("draw new -o out --only A1")
+      == CommandResult { stdout: "1 sheet, 0 differences\n" }
+  })
+}
+
+test "a kept bundle with signs in its names may be reordered, but not changed" with scenarios {
+  steps = """
+    - Make reagent
+      input: Buffers pH = 7
+      - Mix
+        input: Buffers pH = 7
+        - Stir
+          input: Buffers pH = 7
+
+    """
+
+  with_kept_a0(with_signs, "bundle Buffers pH = 7: Citrate, Phosphate + saline\n{steps}", () => {
+    expect run_command("draw new -o out --only A1")
+      == CommandResult { stdout: "1 sheet, 0 differences\n" }
+
+    write_file("new", "bundle Buffers pH = 7: Phosphate + saline, Borate\n{steps}")
+    expect_refusal("A1", "A0", "has other arrows on box A1")
+  })
+}
+
+test "quoted names that differ after a comma are two arrows, on a sheet with a loop"
+    with scenarios {
+  source = """
+    - Make coil
+      input: "Wire 0,5 mm"
+      rule: Work order
+      output: Packed coil
+      - Pack
+        input: Good coil
+        output: Packed coil
+      - Wind
+        input: "Wire 0,2 mm", Work order
+        rule: Tension offset
+        output: Coil
+      - Measure
+        input: Coil
+        output: Good coil, Tension offset
+    """
+
+  with_list(source, () => {
+    expect run_command("check list") == CommandResult {
+      exit_code: 1,
+      stdout: """
+        A0 Make coil
+          A1 Wind
+          A2 Measure
+          A3 Pack
+
+        D1 (line 1): The input "Wire 0,5 mm" on box A0 disappears on its detail sheet.
+        D2 (line 1): The rule "Work order" on box A0 disappears on its detail sheet, where it's an input instead.
+        D3 (line 1): The input "Wire 0,2 mm" on detail sheet A0 isn't on its box.
+        D4 (line 1): The input "Work order" on detail sheet A0 isn't on its box.
+        2 sheets, 4 differences
+
+        """,
+    }
+  })
+}
+
+test "changes names a list that has no number left for a step" with scenarios {
+  with_revisions("- Make pump\n  - Cut\n", "- Make pump\n  retired: A999999999\n  - Cut\n", () => {
+    expect run_command("changes old new") == CommandResult {
+      exit_code: 2,
+      stderr: "sheets: \"new\": line 3: "
+        + "this step's position would have more than nine digits: give it a number\n",
+    }
+  })
+}
