@@ -163,11 +163,11 @@ pub fn Shown.arrows_on(self, box: Str, listed: Listed) -> Set<Arrow> {
   labels = Set.of(@labels.map(name => spelling.key(name)))
   bundles = Clues {
     notes: @bundle_notes,
-    inside: @added_at_edge().difference(labels),
+    names_at_box: Set.of(on_box.map(arrow => arrow.name)),
+    proven_members: @added_at_edge().difference(labels),
     labels,
-    direct: Set.of(on_box.map(arrow => arrow.name)),
-    listed: listed.bundles,
-    expected: Set.of(listed.arrows.map(arrow => arrow.name)),
+    listed_bundles: listed.bundles,
+    listed_plain_names: Set.of(listed.arrows.map(arrow => arrow.name)),
   }.bundles()
 
   // The box has each plain arrow that a line joins it to, whatever a note seems to say.

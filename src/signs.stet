@@ -1,6 +1,10 @@
-// A sheet joins names with signs that a name may have too, so a note such as "Kit = A + B" can have
-// several readings. This chooses the one that fits the rest of the sheet, and then the list.
+// Reads a kept sheet's notes on bundles. A note joins names with signs that a name may have too, so
+// "Kit = A + B" can have several readings. This chooses the one that fits the rest of the sheet,
+// and then the list. Every name here is a key.
 import ./bundles { Bundles }
+
+const name_sign = " = "
+const member_sign = " + "
 
 // Returns each position where a sign begins. In "A + + B", the two share a space.
 pub fn positions(text: Str, sign: Str) -> List<Int> {
@@ -13,112 +17,173 @@ pub fn positions(text: Str, sign: Str) -> List<Int> {
   found
 }
 
-// What's known of the names in a sheet's notes, for reading one box's bundles. All are keys.
+// A sheet's notes, and what else is known of the names in them, for reading one box's bundles.
 pub data Clues {
-  notes: Set<Text>,     // The sheet's notes on bundles.
-  labels: Set<Text>,    // The names of its arrows.
-  inside: Set<Text>,    // The plain arrows that its differences show to be in some bundle.
-  direct: Set<Text>,    // The names on the box.
-  listed: Bundles,      // The bundles that the list now gives the sheet.
-  expected: Set<Text>,  // The plain arrows that the list now gives the box.
+  // From the kept sheet:
+  notes: Set<Text>,
+  labels: Set<Text>,
+  names_at_box: Set<Text>,    // What the box's lines are called, whether bundles or not.
+  proven_members: Set<Text>,  // Plain arrows that the sheet shows to be in some bundle.
+
+  // From the list as it is now:
+  listed_bundles: Bundles,        // The bundles that it gives the sheet.
+  listed_plain_names: Set<Text>,  // The plain arrows that it gives the box.
 }
 
+// Cuts each note after its bundle's name, and then cuts the rest of it into members.
 pub fn Clues.bundles(self) -> Bundles {
-  joined = @joined_members()
-  known = @expected.union(@inside).union(Set.of(joined.keys()))
-  longest = known.map(name => name.size).max() else 0
-  unlisted = @inside.difference(Set.of(@listed.members.values().flat_map(members => members)))
+  member_texts = @member_texts()
+  vocabulary =
+    Vocabulary.new(@listed_plain_names.union(@proven_members).union(Set.of(member_texts.keys())))
 
-  var bundles = Bundles {}, placed = copy @direct
-  for name, text in joined {
-    members = if @listed.members.get(name) is some(same)
-        and same.join(" + ") == text
-        and not unlisted.any(member => has_member(text, member)) {
-      same
-    } else {
-      @members_in(text, choices(text, known, longest), name, placed) else [text]
-    }
+  dropped_members = @dropped_members()
+  var bundles = Bundles {}, accounted_for = copy @names_at_box
+  for bundle, member_text in member_texts {
+    // A text that has a name from neither the sheet nor the list stays whole. If the box has that
+    // bundle, its arrows then differ from the list's, as they should.
+    members = @members_as_listed(bundle, member_text, dropped_members)
+      else @members_by_fit(bundle, member_text, vocabulary, accounted_for)
+      else [member_text]
 
-    placed.extend(members)
-    bundles.members[name] = members
+    accounted_for.extend(members)
+    bundles.members[bundle] = members
   }
 
   bundles
 }
 
-// Returns what each note has after its bundle's name, by that name.
-fn Clues.joined_members(self) -> Map<Text, Text> {
-  var joined = Map<Text, Text>(), unchanged = Set<Text>()
-  for name, members in @listed.members {
-    text = members.join(" + ")
-    if @notes.has("{name} = {text}") {
-      joined[name] = text
-      unchanged.add("{name} = {text}")
+// Returns what each note has after its bundle's name, by that name. The notes that the list would
+// write again go first, since their names aren't in doubt.
+fn Clues.member_texts(self) -> Map<Text, Text> {
+  var member_texts = Map<Text, Text>(), unchanged_notes = Set<Text>()
+  for bundle, members in @listed_bundles.members {
+    member_text = members.join(member_sign)
+    note = "{bundle}{name_sign}{member_text}"
+    if @notes.has(note) {
+      member_texts[bundle] = member_text
+      unchanged_notes.add(note)
     }
   }
 
-  for note in @notes.difference(unchanged) {
-    names = positions(note, " = ").map(at => note[..at]).filter(name => not joined.has(name))
-    name = names.max_by(
-      name => (names.size > 1 and @is_used(name, note), @listed.members.has(name), name.size)
-    ) else continue
-    joined[name] = note[name.size + 3..]
+  for note in @notes.difference(unchanged_notes) {
+    // A bundle has just one note.
+    names =
+      positions(note, name_sign).map(at => note[..at]).filter(name => not member_texts.has(name))
+    bundle = @likeliest_name(names, note) else continue
+    member_texts[bundle] = note[bundle.size + name_sign.size..]
   }
 
-  joined
+  member_texts
 }
 
-// Whether a name is an arrow's, or could be a member in another note. A bundle's name is, unless
+// How likely a text is to be a note's bundle. Fields are compared in order. The sheet outranks the
+// list, which may have changed since, and a long name is less likely to fit by chance.
+data NameFit { is_used_on_sheet: Bool, is_listed: Bool, size: Int }
+
+NameFit is Ordered
+
+fn Clues.likeliest_name(self, names: [Str], note: Str) -> Text? {
+  if names is [only] { return only }  // This saves searching every other note.
+  try names.max_by(name => NameFit {
+    is_used_on_sheet: @is_used(name, note),
+    is_listed: @listed_bundles.members.has(name),
+    size: name.size,
+  })
+}
+
+// Whether a name is a label's, or could be a member in another note. A bundle's name is, unless
 // just the sheet's own box has that bundle.
 fn Clues.is_used(self, name: Str, own_note: Str) -> Bool {
   @labels.has(name)
     or @notes.any(
       note => note != own_note
         and note.contains(name)
-        and ["=", "+"].any(sign => "{note} + ".contains(" {sign} {name} + "))
+        and (stands_after(name_sign, name, note) or stands_after(member_sign, name, note))
     )
 }
 
-fn has_member(joined: Str, name: Str) -> Bool {
-  joined.contains(name) and " + {joined} + ".contains(" + {name} + ")
+// Whether a text has a name directly after a sign, and then either ends or begins another member.
+fn stands_after(sign: Str, name: Str, text: Str) -> Bool {
+  "{text}{member_sign}".contains("{sign}{name}{member_sign}")
 }
 
-// For each position where a member can begin, returns the known names that it could be, if the
-// rest of the text is made of known names too.
-fn choices(text: Str, known: Set<Text>, longest: Int) -> Map<Int, List<Text>> {
-  ends = positions(text, " + ") + [text.size]
-  var found = Map<Int, List<Text>>()
+// Returns the members that the sheet is sure to have, and that none of the list's bundles has now.
+fn Clues.dropped_members(self) -> Set<Text> {
+  @proven_members.difference(Set.of(@listed_bundles.members.values().flat_map(members => members)))
+}
+
+// Returns the list's members if they'd be written as this text, unless it could have a dropped one.
+fn Clues.members_as_listed(
+  self,
+  bundle: Str,
+  member_text: Str,
+  dropped_members: Set<Text>,
+) -> List<Text>? {
+  members = try @listed_bundles.members.get(bundle)
+  if members.join(member_sign) != member_text { return none }
+  if dropped_members.any(name => could_have(member_text, name)) { none } else { members }
+}
+
+fn could_have(member_text: Str, name: Str) -> Bool {
+  member_text.contains(name) and stands_after(member_sign, name, "{member_sign}{member_text}")
+}
+
+// How likely a name is to be a bundle's next member. Fields are compared in order. A name that
+// isn't at the box or in an earlier note has to be somewhere, so it goes first. The rest are ranked
+// as in NameFit: by the sheet, then by the list, and then by length.
+data MemberFit { needs_a_place: Bool, is_proven: Bool, is_listed: Bool, size: Int }
+
+MemberFit is Ordered
+
+// Takes the likeliest member at each point, from the left. Returns none if it finds no next one.
+fn Clues.members_by_fit(
+  self,
+  bundle: Str,
+  member_text: Str,
+  vocabulary: Vocabulary,
+  accounted_for: Set<Text>,
+) -> List<Text>? {
+  choices = vocabulary.choices_in(member_text)
+  var members = Set<Text>(), start = 0
+  while start < member_text.size {
+    // A bundle never has itself, or one member twice.
+    names = (try choices.get(start)).filter(name => name != bundle and not members.has(name))
+    member = try names.max_by(name => MemberFit {
+      needs_a_place: not accounted_for.has(name),
+      is_proven: @proven_members.has(name),
+      is_listed: @listed_plain_names.has(name),
+      size: name.size,
+    })
+
+    members.add(member)
+    start += member.size + member_sign.size
+  }
+
+  members.keys()
+}
+
+// The names that a member may have.
+type Vocabulary { names: Set<Text>, longest_size: Int }
+
+fn Vocabulary.new(take names: Set<Text>) -> Vocabulary {
+  Vocabulary { longest_size: names.map(name => name.size).max() else 0, names }
+}
+
+// For each position where a member can begin, returns the names that it could have, such that the
+// rest of the text is made of names too. That's why it works back from the end.
+fn Vocabulary.choices_in(self, member_text: Str) -> Map<Int, List<Text>> {
+  ends = positions(member_text, member_sign) + [member_text.size]
+  var choices = Map<Int, List<Text>>()
   for index in reverse 0..ends.size {
-    start = if index == 0 { 0 } else { ends[index - 1] + 3 }
+    start = if index == 0 { 0 } else { ends[index - 1] + member_sign.size }
     for end in ends[index..] {
-      if end - start > longest { break }
-      if end > start and (end == text.size or found.has(end + 3)) and known.has(text[start..end]) {
-        found.get_or_insert(start, []).push(text[start..end])
+      if end - start > @longest_size { break }
+      can_read_rest = end == member_text.size or choices.has(end + member_sign.size)
+      if end > start and can_read_rest and @names.has(member_text[start..end]) {
+        choices.get_or_insert(start, []).push(member_text[start..end])
       }
     }
   }
 
-  found
-}
-
-// A bundle never has itself, or one member twice. Of the rest, a name that has no other place goes
-// first.
-fn Clues.members_in(
-  self,
-  text: Str,
-  found: Map<Int, List<Text>>,
-  bundle: Str,
-  placed: Set<Text>,
-) -> List<Text>? {
-  var members = Set<Text>(), start = 0
-  while start < text.size {
-    names = (try found.get(start)).filter(name => name != bundle and not members.has(name))
-    member = try names.max_by(
-      name => (not placed.has(name), @inside.has(name), @expected.has(name), name.size)
-    )
-    members.add(member)
-    start += member.size + 3
-  }
-
-  members.keys()
+  choices
 }
