@@ -88,7 +88,7 @@ pub fn Above.clash_with(self, kept_svg: Str, lacks_own_box: Bool = false) -> Cla
 
   // Steps that share a title can only be told apart by their arrows.
   if @is_parent or kept.repeats(kept_box.title) or now.repeats(kept_box.title) {
-    if not kept.has_every_line { return :unreadable }
+    if not kept.lines.is_complete { return :unreadable }
 
     // A sheet that's up to date passes, even if its words could be read in another way.
     if kept != now and kept.arrows_on(@box, @listed) != @listed.arrows { return :other_arrows }

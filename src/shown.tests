@@ -25,8 +25,8 @@ test "a box's arrows and marks are read from the tooltips and the notes" {
   arrows = Set.of(["nut", "bolt", "dc → ac"].map(name => Arrow { role: :input, name }))
   listed = Listed { arrows, bundles: Bundles {} }
   expect shown.arrows_on("A7", listed) == arrows
-  expect shown.marked_on("A7").map(marked => (marked.arrow.role, marked.arrow.name, marked.is_lost))
-    == [(Role.input, "bolt", true), (Role.rule, "plan", false)]
+  expect shown.marked_on("A7").keys()
+    == [:lost(Arrow { role: :input, name: "bolt" }), :added(Arrow { role: :rule, name: "plan" })]
   expect shown.arrows_on("A8", listed).is_empty() and shown.marked_on("A8").is_empty()
 }
 
