@@ -1,7 +1,7 @@
 # Notes
 
 ## Open questions about the spec
-There are none.
+- **Should `--only` take a box that has 1,000 or more differences?** Today it calls the sheet with that box "edited too far", even if it's untouched, because it can't read the comma in "1,000 differences". That looks like a fault, but mending it would change an answer, which the tidying wasn't allowed to do.
 
 ## Rules that must always hold
 1. Every arrow meets the side that belongs to its role: inputs on the left, rules on top, outputs on the right and equipment at the bottom.

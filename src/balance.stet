@@ -7,6 +7,14 @@ pub type Difference =
   | lost(Arrow)   // The box has it, and the detail sheet doesn't.
   | added(Arrow)  // The detail sheet has it, and the box doesn't.
 
+// Differences from two lists are the same if these are equal.
+pub fn Difference.keyed(self) -> Difference {
+  match self {
+    :lost(arrow) => :lost(arrow.keyed())
+    :added(arrow) => :added(arrow.keyed())
+  }
+}
+
 pub fn compare(on_box: [Arrow], on_sheet: [Arrow], bundles: Bundles) -> Set<Difference> {
   claim every arrow: Arrow {
     result.has(:lost(arrow))

@@ -8,6 +8,7 @@ import ./numbering { Node }
 import ./order
 import ./outline { Activity, ActivityId, Outline, gives_numbers_once, is_tree }
 import ./wiring { Link, Outside, Port, Wiring }
+import ./wording
 
 // A difference, as it's marked on the sheets and listed in the report. A tag looks like "D3".
 pub data Finding { tag: Text, sentence: Text }
@@ -157,7 +158,8 @@ fn findings_for(differences: Set<Difference>, number: Str, found: Int) -> Map<Di
   var findings = Map<Difference, Finding>()
   for difference in differences {
     tag = "D{found + findings.size + 1}"
-    findings[difference] = Finding { tag, sentence: describe(difference, number, differences) }
+    sentence = wording.sentence(difference, number, differences)
+    findings[difference] = Finding { tag, sentence }
   }
 
   findings
@@ -201,22 +203,6 @@ fn wire(
   }
 
   Sheet { subject, boxes, wiring: wired }
-}
-
-fn describe(difference: Difference, number: Str, all: Set<Difference>) -> Text {
-  match difference {
-    :lost(arrow) => {
-      lost = "The {arrow.role.name} \"{arrow.name}\" on box {number} disappears on its detail sheet"
-      new_role = Role.all.first_where(role => all.has(:added(Arrow { role, name: arrow.name })))
-      if new_role is some(role) {
-        "{lost}, where it's {role.with_article} instead."
-      } else {
-        "{lost}."
-      }
-    }
-    :added(arrow) =>
-      "The {arrow.role.name} \"{arrow.name}\" on detail sheet {number} isn't on its box."
-  }
 }
 
 // Returns the tags of the differences that one of the sheet's outside arrows is part of.

@@ -1,4 +1,6 @@
-// Turns a diagram into SVG elements.
+// Turns a diagram into SVG elements. shown.stet and folder.stet read approved sheets by the
+// classes, the ids and the order of these elements, so they still have to take whatever was once
+// drawn.
 import markup
 import ./book { Book, Sheet, file_name }
 import ./diagram { Diagram, Line, Mark, PlacedBox, PlacedLabel }
@@ -8,6 +10,7 @@ import ./numbering { Node }
 import ./routes { End }
 import ./ruler { caption_padding, number_height }
 import ./wiring { Link }
+import ./wording
 
 // Lines are painted in this order, so where two share a track, the later color shows.
 pub table Ink | color: Str {
@@ -28,7 +31,7 @@ pub fn draw(book: Book, sheet: Sheet, diagram: Diagram) -> List<Html> {
   lines = diagram.lines
     .map(line => (ink_of_line(book, sheet, line), line))
     .sorted_by(inked => Int(inked.0))
-  lines.map(((ink, line)) => arrow(line.points, ink, describe(sheet, line)))
+  lines.map(((ink, line)) => arrow(line.points, ink, tooltip_of(sheet, line)))
     + List.filled_by(sheet.boxes.size, at => box(book, sheet.boxes[at], diagram.boxes[at]))
     + diagram.labels.map(placed => label(placed, ink_at(book, sheet, placed.at)))
     + diagram.marks.map(placed => mark(placed))
@@ -54,20 +57,18 @@ fn ink_at(book: Book, sheet: Sheet, end: End) -> Ink {
   }
 }
 
-// The tooltip, such as "A1 output: Boards → A2 input: Boards".
-fn describe(sheet: Sheet, line: Line) -> Text {
-  ends = [line.from, line.to].map(end => match end {
+fn tooltip_of(sheet: Sheet, line: Line) -> Text {
+  wording.tooltip(describe_end(sheet, line.from), describe_end(sheet, line.to))
+}
+
+fn describe_end(sheet: Sheet, end: End) -> Text {
+  match end {
     :port(id) => {
       port = sheet.wiring.ports[id]
-      "{sheet.boxes[port.box].number()} {port.arrow.role.name}: {port.arrow.name}"
+      wording.line_end(sheet.boxes[port.box].number(), port.arrow)
     }
-    :edge(index) => {
-      outside = sheet.wiring.outside[index].arrow
-      "outside {outside.role.name}: {outside.name}"
-    }
-  })
-
-  ends.join(" → ")
+    :edge(index) => wording.line_end(wording.outside, sheet.wiring.outside[index].arrow)
+  }
 }
 
 pub fn arrow(points: [Point], ink: Ink, tooltip: Str) -> Html {

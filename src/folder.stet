@@ -5,7 +5,8 @@ import ./area { Area }
 import ./book { overview_number }
 import ./elements
 import ./numbering
-import ./page { Page, signature }
+import ./page { Page }
+import ./wording
 
 // A file of the user's has the name of a sheet that's needed, to write or to compare.
 pub data InTheWay { file_name: Text }
@@ -93,7 +94,7 @@ fn check_kept(folder: io.Folder, sheet: Above) {
 fn is_own_sheet(folder: io.Folder, name: Str) -> Bool {
   if not is_sheet_name(name) or folder.stat(name)?.kind != :file { return false }
   origin = Origin.new(folder.read(name).utf8_lossy())
-  origin.description == signature and origin.is_sheet(name.trim_suffix(".svg"))
+  origin.description == wording.signature and origin.is_sheet(name.trim_suffix(".svg"))
 }
 
 fn is_sheet_name(file_name: Str) -> Bool {
@@ -118,7 +119,7 @@ fn Origin.new(svg: Str) -> Origin {
     if element.depth != 1 or element.words.is_empty() { return }
     if element.name == "desc" and origin.description is none { origin.description = element.words }
     if element.name == "title"
-        and element.words.cut_text(" · ") is (number, some(_))
+        and wording.number_in_heading(element.words) is some(number)
         and is_sheet_number(number) {
       origin.by_titles.add(number)
     }

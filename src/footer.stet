@@ -4,6 +4,7 @@ import ./book { Book, Sheet }
 import ./drawing { Ink }
 import ./geometry { Point }
 import ./lettering
+import ./wording
 
 // `width` is that of the widest note. A word is never split, so it may be more than was asked for.
 pub data Footer { parts: List<Html> = [], width: Int = 0, height: Int = 0 }
@@ -13,7 +14,8 @@ pub fn Footer.new(book: Book, sheet: Sheet, width: Int) -> Footer {
   var footer = Footer {}
   findings = sheet.findings.values() + sheet.boxes.flat_map(box => book.findings_below(box))
   footer.add_key(not findings.is_empty())
-  footer.add_notes(findings.map(found => "{found.tag}: {found.sentence}"), :difference, width)
+  difference_notes = findings.map(found => wording.difference_note(found.tag, found.sentence))
+  footer.add_notes(difference_notes, :difference, width)
   footer.add_notes(bundle_notes(book, sheet), :plain, width)
   footer
 }
@@ -30,7 +32,7 @@ pub fn noted_bundles(book: Book, sheet: Sheet) -> List<(Text, List<Text>)> {
 }
 
 fn bundle_notes(book: Book, sheet: Sheet) -> List<Text> {
-  noted_bundles(book, sheet).map(((name, members)) => "Bundle: {name} = {members.join(" + ")}")
+  noted_bundles(book, sheet).map(((name, members)) => wording.bundle_note(name, members))
 }
 
 fn Footer.add_notes(edit self, notes: [Text], ink: Ink, width: Int) {
@@ -38,6 +40,8 @@ fn Footer.add_notes(edit self, notes: [Text], ink: Ink, width: Int) {
   for note in notes {
     block = lettering.wrap(note, :note, width)
     words = drawing.text(block.lines, :note, Point { x: 0, y: @height }, :start, ink.color)
+
+    // shown.stet finds the notes on an approved sheet by this class.
     @parts.push("<g class=\"note\">{words}</g>\n")
     @width = max(@width, block.width)
     @height += block.height

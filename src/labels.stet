@@ -4,6 +4,7 @@ import ./geometry { Axis }
 import ./lettering { Block }
 import ./numbering { Node }
 import ./routes
+import ./wording
 
 const label_width = 100
 const title_width = 150
@@ -70,7 +71,7 @@ fn caption(book: Book, box: Node) -> Caption {
   Caption {
     title: lettering.wrap(book.activity(box).title, :title, title_width),
     number: box.number(),
-    warning: if count > 0 { count.with_noun("difference", "differences") } else { none },
+    warning: if count > 0 { wording.warning(count) } else { none },
   }
 }
 

@@ -1,5 +1,6 @@
 // These tests run the real main on a simulated machine.
 import server/scenarios { CommandResult, check_concurrent, read_file, run_command, write_file }
+import ./wording
 
 fn with_list(source: Str, scene: fn()) {
   scenarios.run(main, autostart: false, files: [("list", source)], scene)
@@ -288,7 +289,7 @@ test "a sheet is replaced under its own name, and is in the way under another's"
 
 test "a picture that only quotes the signature isn't taken for a sheet" with scenarios {
   with_list(nested, () => {
-    cover = "<svg><text>{page.signature}</text></svg>"
+    cover = "<svg><text>{wording.signature}</text></svg>"
     expect run_command("draw list -o out").exit_code == 0
     write_file("out/A7.svg", cover)
     expect run_command("draw list -o out").exit_code == 0
@@ -798,7 +799,7 @@ test "only goes ahead past a missing sheet, but not a file that it can't compare
 
     write_file("list", nested.replace("Glue", "Weld"))
     mine = "<svg><g class=\"box\" id=\"A1\"><text>Mine</text></g></svg>"
-    flattened = "<svg><title>A0 · Make</title><desc>{page.signature}</desc><path/></svg>"
+    flattened = "<svg><title>A0 · Make</title><desc>{wording.signature}</desc><path/></svg>"
     for (svg, reason) in [
       (mine, "isn't a sheet from this program, so nothing was written"),
       (

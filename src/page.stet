@@ -9,15 +9,12 @@ import ./geometry { Point }
 import ./lettering
 import ./numbering { Node }
 import ./outline { Position }
+import ./wording
 
 const margin = 32
 const smallest_width = 900
 const header_height = 104
 const frame_padding = 20
-
-// Tells a later run that this file is a sheet. That run reads which one from its boxes' ids and its
-// title.
-pub const signature = "Drawn by Four Sided Process Sheets"
 
 // `path` is that of the activity in the sheet's heading.
 pub data Page { number: Text, path: List<Position>, file_name: Text, svg: Text }
@@ -69,7 +66,7 @@ pub fn render(book: Book, sheet: Sheet) -> Page {
 
   diagram = Diagram.new(book, sheet)
   subject = sheet.subject else sheet.boxes[0]
-  heading = "{sheet.number()} · {book.activity(subject).title}"
+  heading = wording.heading(sheet.number(), book.activity(subject).title)
   subheading = if sheet.subject is some(node) {
     "↑ Detail of box {node.number()} on sheet {parent_sheet(node)}"
   } else {
@@ -88,7 +85,7 @@ pub fn render(book: Book, sheet: Sheet) -> Page {
   svg: Html = """
     <svg xmlns="http://www.w3.org/2000/svg" viewBox="0 0 {width} {height}" font-family="Helvetica, Arial, 'Liberation Sans', sans-serif">
     <title>{heading}</title>
-    <desc>{signature}</desc>
+    <desc>{wording.signature}</desc>
     <rect width="{width}" height="{height}" fill="#fff"/>
     {header(sheet, heading, subheading)}
     <rect x="{margin}" y="{header_height}" width="{inner_width}" height="{frame_height}" fill="none" stroke="#b9c1cc"/>

@@ -2,7 +2,7 @@
 // anywhere, so a part is known by what it holds as well as by its class.
 //
 // Two lists may spell a name differently, so every name and title that this gives is a key.
-import ./arrows { Arrow, Role }
+import ./arrows { Arrow }
 import ./balance { Difference }
 import ./bundles { Bundles }
 import ./elements { Element }
@@ -10,6 +10,7 @@ import ./numbering
 import ./shown_lines { Shape, ShownLines }
 import ./shown_bundles { Clues }
 import ./spelling
+import ./wording
 
 pub data Shown {
   heading: Text?,
@@ -23,7 +24,7 @@ pub data Shown {
 pub data ShownBox { number: Text?, title: Text, difference_count: Int }
 
 pub data Notes {
-  bundles: Set<Text> = Set(),                       // Each is like "kit = nut + bolt".
+  bundles: Set<Text> = Set(),                       // Their definitions.
   differences: Map<Text, Set<Difference>> = Map(),  // By the number of their box and its sheet.
 }
 
@@ -44,8 +45,7 @@ pub fn Shown.new(svg: Str) -> Shown {
 fn heading_in(element: Element) -> Text? {
   if element.name != "text" { return none }
   words = spelling.tidy(element.words)
-  (number, some(_)) = words.cut_text(" · ") else return none
-  if numbering.is_number(number) { spelling.key(words) } else { none }
+  if numbering.is_number(try wording.number_in_heading(words)) { spelling.key(words) } else { none }
 }
 
 fn box_in(element: Element) -> ShownBox? {
@@ -57,13 +57,9 @@ fn box_in(element: Element) -> ShownBox? {
   ShownBox {
     number: if element.has_class("box") { id } else { none },
     title,
-    difference_count: blocks[1..].filter_map(words => count_in(words)).first() else 0,
+    difference_count: blocks[1..].filter_map(words => wording.count_in_warning(words)).first()
+      else 0,
   }
-}
-
-fn count_in(warning: Str) -> Int? {
-  (count, noun) = warning.cut(' ')
-  if (try noun) is "difference" | "differences" { count.to_int() } else { none }
 }
 
 // Lines are painted before the boxes. An arrow that comes later may be the footer's, or a stamp's.
@@ -84,27 +80,12 @@ fn words_of(element: Element, class: Str) -> Text? {
   spelling.tidy(if first.name == "g" { first.words } else { element.words })
 }
 
-fn Notes.add(edit self, note: Str) {
-  (heading, some(text)) = note.cut_text(": ") else return
-  if heading == "Bundle" {
-    @bundles.add(spelling.key(text))
-  } else if marked_by(text) is some((number, difference)) {
-    @differences.get_or_insert(number, Set()).add(difference)
-  }
-}
-
-// The arrow's name may have anything in it, so the sentence is read from both ends.
-fn marked_by(sentence: Str) -> (Text, Difference)? {
-  (start, verdict) = (try sentence.strip_prefix("The ")).cut_last_text("\" on ")
-  (role, name) = start.cut_text(" \"")
-  arrow = Arrow { role: try Role.from_name(role), name: try name }
-  (place, _) = (try verdict).cut_text(" disappears on its detail sheet")
-  match place.strip_prefix("box ") {
-    some(number) => (number, :lost(arrow.keyed()))
-    none => {
-      number = try (try place.strip_prefix("detail sheet ")).strip_suffix(" isn't on its box.")
-      (number, :added(arrow.keyed()))
-    }
+fn Notes.add(edit self, words: Str) {
+  match wording.read_note(words) {
+    some(:bundle(definition)) => @bundles.add(spelling.key(definition))
+    some(:difference(number, difference)) =>
+      @differences.get_or_insert(number, Set()).add(difference.keyed())
+    none => {}
   }
 }
 

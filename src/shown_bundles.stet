@@ -2,20 +2,7 @@
 // "Kit = A + B" can have several readings. This chooses the one that fits the rest of the sheet,
 // and then the list. Every name here is a key.
 import ./bundles { Bundles }
-
-const name_sign = " = "
-const member_sign = " + "
-
-// Returns each position where a sign begins. In "A + + B", the two share a space.
-pub fn positions(text: Str, sign: Str) -> List<Int> {
-  var found = List<Int>(), from = 0
-  while text.bytes[from..].find_bytes(sign) is some(offset) {
-    found.push(from + offset)
-    from += offset + 1
-  }
-
-  found
-}
+import ./wording { member_sign, name_sign, positions }
 
 // A sheet's notes, and what else is known of the names in them, for reading one box's bundles.
 pub data Clues {
@@ -57,10 +44,9 @@ pub fn Clues.bundles(self) -> Bundles {
 fn Clues.member_texts(self) -> Map<Text, Text> {
   var member_texts = Map<Text, Text>(), unchanged_notes = Set<Text>()
   for bundle, members in @listed_bundles.members {
-    member_text = members.join(member_sign)
-    note = "{bundle}{name_sign}{member_text}"
+    note = wording.definition(bundle, members)
     if @notes.has(note) {
-      member_texts[bundle] = member_text
+      member_texts[bundle] = after_name(bundle, note)
       unchanged_notes.add(note)
     }
   }
@@ -70,11 +56,13 @@ fn Clues.member_texts(self) -> Map<Text, Text> {
     names =
       positions(note, name_sign).map(at => note[..at]).filter(name => not member_texts.has(name))
     bundle = @likeliest_name(names, note) else continue
-    member_texts[bundle] = note[bundle.size + name_sign.size..]
+    member_texts[bundle] = after_name(bundle, note)
   }
 
   member_texts
 }
+
+fn after_name(bundle: Str, note: Str) -> Text { note[bundle.size + name_sign.size..] }
 
 // How likely a text is to be a note's bundle. Fields are compared in order. The sheet outranks the
 // list, which may have changed since, and a long name is less likely to fit by chance.

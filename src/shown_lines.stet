@@ -1,8 +1,8 @@
 // Reads back a sheet's lines, from their tooltips and labels. A tooltip has to match its labels
 // letter for letter, so names are kept here as they're spelled. They only leave as keys.
-import ./arrows { Arrow, Role }
-import ./shown_bundles
+import ./arrows { Arrow }
 import ./spelling
+import ./wording { LineEnd }
 
 // An element that has a path, and so may be a line. If it isn't surely one, it may be a stamp.
 pub data Shape { tooltips: List<Text>, is_surely_line: Bool }
@@ -16,34 +16,15 @@ pub type ShownLines {
 // A tooltip that can be read in several ways gives a line for each, and none of them is certain.
 data Line { from: LineEnd, to: LineEnd, is_certain: Bool }
 
-// `owner` is a box's number, or "outside".
-data LineEnd { owner: Text, arrow: Arrow }
-
 pub fn ShownLines.new(take shapes: List<Shape>, take labels: Set<Text>) -> ShownLines {
   var shown = ShownLines { labels }
   for shape in take shapes {
-    readings = shape.tooltips.flat_map(tooltip => readings_of(tooltip, shown.labels))
+    readings = shape.tooltips.flat_map(tooltip => wording.read_tooltip(tooltip, shown.labels))
     if readings.is_empty() and shape.is_surely_line { shown.is_complete = false }
     shown.lines += readings.map(((from, to)) => Line { from, to, is_certain: readings.size == 1 })
   }
 
   shown
-}
-
-// A tooltip has an arrow sign between its ends, but a name may have one too. Both ends' names are
-// on the sheet as labels, which shows where to cut, and tells a line's own tooltip from a stamp's.
-fn readings_of(tooltip: Str, labels: Set<Text>) -> List<(LineEnd, LineEnd)> {
-  shown_bundles.positions(tooltip, " → ").filter_map(at => {
-    to = try end_in(tooltip[at + " → ".size..], labels)
-    (try end_in(tooltip[..at], labels), to)
-  })
-}
-
-fn end_in(text: Str, labels: Set<Text>) -> LineEnd? {
-  (owner, rest) = text.cut(' ')
-  (role, name) = (try rest).cut_text(": ")
-  end = LineEnd { owner, arrow: Arrow { role: try Role.from_name(role), name: try name } }
-  if labels.has(end.arrow.name) { end } else { none }
 }
 
 pub fn ShownLines.label_keys(self) -> Set<Text> { Set.of(@labels.map(name => spelling.key(name))) }
