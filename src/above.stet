@@ -63,7 +63,7 @@ fn drawn_key(name: Str) -> Text {
 }
 
 // A sheet whose own box isn't in the folder has only its heading to say which activity it details.
-pub fn Above.clash_with(self, kept_svg: Str, lacks_own_box: Bool = false) -> Clash? {
+pub fn Above.clash_with(self, kept_svg: Str, lacks_own_box: Bool) -> Clash? {
   // A sheet only passes if it's whole, and its box was found there.
   claim if result is none {
     Shown.new(kept_svg).is_whole and Shown.new(kept_svg).box(@box) is not none

@@ -8,7 +8,10 @@ fn book_of(source: Str) -> Book { Book.new(outline.parse(source)) }
 fn clash(old_source: Str, new_source: Str, number: Str) -> (Text, Clash)? {
   kept = Map.of(page.render_all(book_of(old_source)), page => (page.number, page.svg))
   sheets(book_of(new_source), :under(number))
-    .filter_map(above => (above.page.number, try above.clash_with(try kept.get(above.page.number))))
+    .filter_map(above => {
+      svg = try kept.get(above.page.number)
+      (above.page.number, try above.clash_with(svg, lacks_own_box: false))
+    })
     .first()
 }
 

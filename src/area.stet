@@ -1,6 +1,6 @@
 // The sheets that a run draws: all of them, or one activity's and those below it.
-import ./book { Book, overview_number }
-import ./numbering { Node }
+import ./book { Book, sheet_named_by }
+import ./numbering { Node, overview_number }
 
 pub type Area = whole | under(Text)
 
@@ -26,7 +26,7 @@ pub fn Area.has_file(self, file_name: Str) -> Bool {
     if file_name == "{number}.svg" { result == @has(number) }
   }
 
-  file_name.strip_suffix(".svg") is some(number) and @has(number)
+  sheet_named_by(file_name) is some(number) and @has(number)
 }
 
 // An area has the sheets of just its own activity and those below it, and never the overview.

@@ -4,7 +4,7 @@ part agreement, proofs/book
 import ./area { Area }
 import ./arrows { Arrow, Role }
 import ./balance { Difference }
-import ./numbering { Node }
+import ./numbering { Node, overview_number }
 import ./order
 import ./outline { Activity, ActivityId, Outline, gives_numbers_once, is_tree }
 import ./wiring { Link, Outside, Port, Wiring }
@@ -22,11 +22,12 @@ pub data Sheet {
 
 pub data Book { process: Outline, overview: Sheet, details: Map<ActivityId, Sheet> }
 
-pub const overview_number = "A-0"
-
 pub fn Sheet.number(self) -> Text { @subject.map(node => node.number()) else overview_number }
 
 pub fn file_name(sheet_number: Str) -> Text { "{sheet_number}.svg" }
+
+// Undoes `file_name`. What's left may not be any sheet's number.
+pub fn sheet_named_by(file: Str) -> Str? { file.strip_suffix(".svg") }
 
 // A box has the number of the sheet that details it, which refers back to the sheet that it's on.
 pub proof fn references_agree(
@@ -39,7 +40,7 @@ pub proof fn references_agree(
   require is_tree(process.activities) and is_detail(above, process, id) and above.boxes.has(box)
   require is_detail(detail, process, box.id)
   claim detail.number() == box.number()
-  claim detail.subject is some(node) and node.parent_number() == above.number()
+  claim numbering.sheet_with_box(detail.number()) == above.number()
 
   if detail.subject is some(node) { numbering.numbers_are_unique(process.activities, node, box) }
 }
@@ -48,7 +49,7 @@ pub proof fn references_agree(
 pub proof fn top_is_a0(process: Outline, detail: Sheet) {
   require is_tree(process.activities) and is_detail(detail, process, outline.top)
   claim detail.number() == "A0"
-  claim detail.subject is some(node) and node.parent_number() is none
+  claim numbering.sheet_with_box(detail.number()) == overview_number
 }
 
 // Nothing comes from nowhere or goes nowhere unmarked, however many steps pass it on.

@@ -1,4 +1,4 @@
-// Turns a diagram into SVG elements. shown.stet and folder.stet read approved sheets by the
+// Turns a diagram into SVG elements. shown.stet and origin.stet read approved sheets by the
 // classes, the ids and the order of these elements, so they still have to take whatever was once
 // drawn.
 import markup

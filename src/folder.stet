@@ -2,11 +2,10 @@
 import io
 import ./above { Above, Clash }
 import ./area { Area }
-import ./book { overview_number }
-import ./elements
+import ./book
 import ./numbering
+import ./origin
 import ./page { Page }
-import ./wording
 
 // A file of the user's has the name of a sheet that's needed, to write or to compare.
 pub data InTheWay { file_name: Text }
@@ -16,7 +15,7 @@ pub data OutOfDate { sheet: Text, box: Text, clash: Clash }
 
 // All the area's old sheets go before any new one is written. Activities may have been renumbered,
 // so a run that stopped halfway would otherwise leave links that lead to the wrong activity.
-pub fn replace_sheets(path: Path, area: Area, pages: [Page], above_area: [Above] = []) {
+pub fn replace_sheets(path: Path, area: Area, pages: [Page], above_area: [Above]) {
   proved require every page in pages { area.has_file(page.file_name) }
 
   // No file outside the area is removed or written.
@@ -92,58 +91,18 @@ fn check_kept(folder: io.Folder, sheet: Above) {
 // A link is always the user's, wherever it leads, and so is a sheet that they've given another
 // name.
 fn is_own_sheet(folder: io.Folder, name: Str) -> Bool {
-  if not is_sheet_name(name) or folder.stat(name)?.kind != :file { return false }
-  origin = Origin.new(folder.read(name).utf8_lossy())
-  origin.description == wording.signature and origin.is_sheet(name.trim_suffix(".svg"))
+  sheet_number_of(name) is some(number)
+    and folder.stat(name)?.kind == :file
+    and origin.is_drawn_as(folder.read(name).utf8_lossy(), number)
 }
 
-fn is_sheet_name(file_name: Str) -> Bool {
-  file_name.strip_suffix(".svg") is some(number) and is_sheet_number(number)
+fn sheet_number_of(file_name: Str) -> Str? {
+  number = try book.sheet_named_by(file_name)
+  if numbering.is_sheet_number(number) { number } else { none }
 }
 
-fn is_sheet_number(text: Str) -> Bool { text == overview_number or numbering.is_number(text) }
+expect ["A-0.svg", "A0.svg", "A12.3.svg"].all(name => sheet_number_of(name) is not none)
 
-// What a file says of how it was drawn. The sets have the sheets that its boxes' ids belong to, and
-// those that its titles name.
-data Origin { description: Text? = none, by_boxes: Set<Text> = Set(), by_titles: Set<Text> = Set() }
-
-// Only the whole picture's description and titles count. One that's deeper belongs to a part of it,
-// such as a sheet that the user has pasted in.
-fn Origin.new(svg: Str) -> Origin {
-  var origin = Origin {}
-  _ = elements.visit_all(svg, element => {
-    if element.id is some(id) and numbering.is_number(id) {
-      origin.by_boxes.add(sheet_with_box(id))
-    }
-
-    if element.depth != 1 or element.words.is_empty() { return }
-    if element.name == "desc" and origin.description is none { origin.description = element.words }
-    if element.name == "title"
-        and wording.number_in_heading(element.words) is some(number)
-        and is_sheet_number(number) {
-      origin.by_titles.add(number)
-    }
-  })
-
-  origin
-}
-
-// The boxes' ids say which sheet this is, even if the user has retitled it. The title only decides
-// if they've removed the ids, or pasted in another sheet's boxes.
-fn Origin.is_sheet(self, number: Str) -> Bool {
-  is_titled = @by_titles.size == 1 and @by_titles.has(number)
-  if @by_boxes.has(number) {
-    @by_boxes.size == 1 or is_titled
-  } else {
-    @by_boxes.is_empty() and is_titled
-  }
-}
-
-fn sheet_with_box(box_number: Str) -> Text {
-  if box_number == "A0" { return overview_number }
-  (parent, position) = box_number.cut_last('.')
-  if position is none { "A0" } else { parent }
-}
-
-expect ["A-0.svg", "A0.svg", "A12.3.svg"].all(name => is_sheet_name(name))
-expect not ["A.svg", "A1..svg", "A1 old.svg", "A1.png", "B1.svg"].any(name => is_sheet_name(name))
+expect ["A.svg", "A1..svg", "A1 old.svg", "A1.png", "B1.svg"].all(
+  name => sheet_number_of(name) is none
+)

@@ -8,6 +8,8 @@ with Fs, Disk, FileInfo, FileControl = FakeDisk.new()
 
 fn pages_of(source: Str) -> List<Page> { page.render_all(Book.new(outline.parse(source))) }
 
+fn replace_all(pages: [Page]) { replace_sheets("out", :whole, pages, []) }
+
 // The first three are what an editor may do to a picture. The rest put it inside another.
 type Change =
   | add_prolog
@@ -43,7 +45,7 @@ test "an edited sheet is removed, and a picture that holds one is kept" (changes
   for change in changes { svg = changed(svg, change) }
   Fs.files["out/A3.svg"] = copy svg.bytes
 
-  replace_sheets("out", :whole, pages)
+  replace_all(pages)
   is_sheet = changes.all(change => change is :add_prolog | :add_attributes | :add_shapes)
   expect Fs.files.has("out/A3.svg") == not is_sheet
 }
@@ -74,14 +76,14 @@ test "a sheet is replaced under the name that it was drawn with, and is kept und
   new_pages = pages_of("- New\n - Cut\n  - Saw")
   new_names = new_pages.map(page => page.file_name)
   if name == sheet.file_name {
-    expect replace_sheets("out", :whole, new_pages) succeeds
+    expect replace_all(new_pages) succeeds
     expect io.list_names("out") == new_names
     expect new_pages.all(page => io.read_text("out/{page.file_name}") == page.svg)
   } else if new_names.has(name) {
-    expect replace_sheets("out", :whole, new_pages) fails InTheWay { .. }
+    expect replace_all(new_pages) fails InTheWay { .. }
     expect io.list_names("out") == [name] and io.read_text("out/{name}") == svg
   } else {
-    expect replace_sheets("out", :whole, new_pages) succeeds
+    expect replace_all(new_pages) succeeds
     expect io.read_text("out/{name}") == svg
   }
 }
@@ -91,27 +93,27 @@ test "a stamped sheet is still a sheet, and a stamped copy is still a copy" (app
   svg = stamps.stamped(edited(sheet, each(Edit.unedited, Edit.drop_ids), ""), applied)
   for name in ["A1.svg", "A1.2027.svg", "A2.svg"] { Fs.files["out/{name}"] = copy svg.bytes }
 
-  replace_sheets("out", :whole, pages_of("- New"))
+  replace_all(pages_of("- New"))
   expect io.list_names("out") == ["A-0.svg", "A1.2027.svg", "A2.svg"]
 }
 
 test "a link to a file elsewhere doesn't stop the sheets from being replaced" {
   pages = pages_of("- Make\n  - Build")
-  replace_sheets("out", :whole, pages)
+  replace_all(pages)
   io.save("poster.svg", "<svg/>")
   file_details.make_symlink("../poster.svg", "out/A3.svg")
 
-  expect replace_sheets("out", :whole, pages) succeeds
+  expect replace_all(pages) succeeds
   expect io.list_names("out") == ["A-0.svg", "A0.svg", "A3.svg"]
 }
 
 test "a link to an approved copy is kept" {
   pages = pages_of("- Make")
-  replace_sheets("out", :whole, pages)
+  replace_all(pages)
   io.save("out/approved.svg", pages[0].svg)
   file_details.make_symlink("approved.svg", "out/A3.svg")
 
-  replace_sheets("out", :whole, pages)
+  replace_all(pages)
   expect io.exists("out/A3.svg")
 }
 
@@ -146,7 +148,7 @@ test "whatever else is in the folder, it's kept, and all the sheets are replaced
   (stranger, name) = (each(Stranger.all), each("A1.svg", "A1.1.svg", "A3.svg", "A9.svg"))
   old_pages = pages_of("- Old\n - Cut\n - Build\n  - Glue\n - Test\n - Pack\n  - Seal")
   new_pages = pages_of("- New\n - Cut\n  - Saw\n - Build\n - Test\n  - Weigh")
-  replace_sheets("out", :whole, old_pages)
+  replace_all(old_pages)
   io.save("list", "- New")
   io.save("out/approved.svg", old_pages[0].svg)
   put(stranger, name)
@@ -154,13 +156,13 @@ test "whatever else is in the folder, it's kept, and all the sheets are replaced
 
   // A file that can't be read may be an old sheet, so new ones can't go beside it.
   if stranger is :locked_file {
-    expect replace_sheets("out", :whole, new_pages) fails io.Error { reason: :denied, .. }
+    expect replace_all(new_pages) fails io.Error { reason: :denied, .. }
     expect io.list("out") == before
   } else if new_pages.any(page => page.file_name == name) {
-    expect replace_sheets("out", :whole, new_pages) fails InTheWay { .. }
+    expect replace_all(new_pages) fails InTheWay { .. }
     expect io.list("out") == before
   } else {
-    expect replace_sheets("out", :whole, new_pages) succeeds
+    expect replace_all(new_pages) succeeds
     expect new_pages.all(page => io.read_text("out/{page.file_name}") == page.svg)
     expect io.list("out").filter(entry => not new_pages.any(page => page.file_name == entry.name))
       == before.filter(entry => entry.name == name or entry.name == "approved.svg")
@@ -171,7 +173,7 @@ test "whatever is outside an area is kept, and whatever is inside it is treated 
   (stranger, name) = (each(Stranger.all), each("A1.svg", "A1.7.svg", "A10.svg", "A2.1.svg"))
   old_pages = pages_of("- Make\n - Cut\n  - Saw\n   - Mark\n - Build\n  - Glue")
   new_pages = pages_of("- Make\n - Cut\n  - Shear")[2..]
-  replace_sheets("out", :whole, old_pages)
+  replace_all(old_pages)
   io.save("list", "- Make")
   io.save("out/approved.svg", old_pages[0].svg)
   io.remove("out/{name}")
@@ -179,13 +181,13 @@ test "whatever is outside an area is kept, and whatever is inside it is treated 
   before = io.list("out")
 
   if stranger is :locked_file and name.starts_with("A1.") {
-    expect replace_sheets("out", :under("A1"), new_pages) fails io.Error { reason: :denied, .. }
+    expect replace_sheets("out", :under("A1"), new_pages, []) fails io.Error { reason: :denied, .. }
     expect io.list("out") == before
   } else if name == "A1.svg" {
-    expect replace_sheets("out", :under("A1"), new_pages) fails InTheWay { .. }
+    expect replace_sheets("out", :under("A1"), new_pages, []) fails InTheWay { .. }
     expect io.list("out") == before
   } else {
-    expect replace_sheets("out", :under("A1"), new_pages) succeeds
+    expect replace_sheets("out", :under("A1"), new_pages, []) succeeds
     expect io.read_text("out/A1.svg") == new_pages[0].svg
     expect io.list("out").filter(entry => entry.name != "A1.svg")
       == before.filter(entry => entry.name != "A1.svg" and entry.name != "A1.1.svg")
@@ -200,7 +202,7 @@ fn draw_only(book: Book, number: Str) {
 test "nothing changes if anything else has the name of a sheet above the area" {
   (stranger, name) = (each(Stranger.all), each("A-0.svg", "A1.svg"))
   book = Book.new(outline.parse("- Make\n - Cut\n  - Saw\n   - Mark"))
-  replace_sheets("out", :whole, page.render_all(book))
+  replace_all(page.render_all(book))
   io.save("list", "- Make")
   io.rename("out/{name}", "out/approved.svg")
   put(stranger, name)
@@ -240,7 +242,7 @@ test "a kept sheet never leads to another activity's steps, unless it's a lookal
   (old_book, new_book) =
     (book_with(old_jobs.keys(), is_fixed), book_with(new_jobs.keys(), is_fixed))
   drawn = each(Area.whole, Area.under("A0"), Area.under("A1"))
-  replace_sheets("out", drawn, page.render_area(old_book, drawn))
+  replace_sheets("out", drawn, page.render_area(old_book, drawn), [])
 
   // README.md's lookalikes have one title, and either no box or no twin to be told apart by.
   twins = Set.of([Job.incoming, Job.final])

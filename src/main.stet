@@ -4,10 +4,10 @@ import io
 import system
 import ./above
 import ./area { Area }
-import ./book { Book, file_name, overview_number }
+import ./book { Book, file_name }
 import ./changes
 import ./folder
-import ./numbering
+import ./numbering { overview_number }
 import ./outline
 import ./page
 import ./report

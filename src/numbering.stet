@@ -22,11 +22,24 @@ pub fn Node.number(self) -> Text {
   number_at(@path)
 }
 
-pub fn Node.parent_number(self) -> Text? {
-  claim (result is none) == @path.is_empty()
-  claim if result is some(number) { number == written(@path[..@path.size - 1]) }
+// The number of the sheet that shows the top activity alone.
+pub const overview_number = "A-0"
 
-  if @path.is_empty() { none } else { number_at(@path[..@path.size - 1]) }
+// This goes by the number alone, since an old sheet's boxes may no longer be in the list.
+pub fn sheet_with_box(box_number: Str) -> Text {
+  claim every path: List<Position> {
+    if box_number == written(path) {
+      if path.is_empty() {
+        result == overview_number
+      } else {
+        result == written(path[..path.size - 1])
+      }
+    }
+  }
+
+  if box_number == "A0" { return overview_number }
+  (parent, position) = box_number.cut_last('.')
+  if position is none { "A0" } else { parent }
 }
 
 // The dots keep the eleventh step of A0 apart from the first step of A1.
@@ -219,8 +232,11 @@ pub fn all_nodes(activities: [Activity]) -> List<Node> {
   nodes
 }
 
-// Whether a text has the form of an activity's number.
+// Whether a text from a sheet or a file's name has the form of an activity's number. It's stricter
+// than `outline.looks_like_number`, since a file such as A1..svg is the user's.
 pub fn is_number(text: Str) -> Bool {
   positions = text.strip_prefix("A") else return false
   positions.split('.').all(part => part.parse_digits(10) is not none)
 }
+
+pub fn is_sheet_number(text: Str) -> Bool { text == overview_number or is_number(text) }

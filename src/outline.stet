@@ -227,6 +227,8 @@ pub fn with_number(line: Str, number: Str) -> Text {
   "{line[..line.size - title.size]}[{number}] {title}"
 }
 
+// Whether a text was meant as a number. It's looser than `numbering.is_number`, so that a slip such
+// as "[A1.]" is refused, and doesn't quietly become part of a title.
 fn looks_like_number(text: Str) -> Bool {
   positions = text.strip_prefix("A") else return false
   not positions.is_empty() and positions.bytes.all(byte => byte.is_digit() or byte == '.')

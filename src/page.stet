@@ -1,13 +1,13 @@
 // Puts a diagram on a page, under its heading.
 import markup
 import ./area { Area }
-import ./book { Book, Sheet, file_name, overview_number }
+import ./book { Book, Sheet, file_name }
 import ./diagram { Diagram }
 import ./drawing { Ink, link_color }
 import ./footer { Footer }
 import ./geometry { Point }
 import ./lettering
-import ./numbering { Node }
+import ./numbering { sheet_with_box }
 import ./outline { Position }
 import ./wording
 
@@ -68,7 +68,7 @@ pub fn render(book: Book, sheet: Sheet) -> Page {
   subject = sheet.subject else sheet.boxes[0]
   heading = wording.heading(sheet.number(), book.activity(subject).title)
   subheading = if sheet.subject is some(node) {
-    "↑ Detail of box {node.number()} on sheet {parent_sheet(node)}"
+    "↑ Detail of box {node.number()} on sheet {sheet_with_box(node.number())}"
   } else {
     "Overview of the whole process"
   }
@@ -101,14 +101,12 @@ pub fn render(book: Book, sheet: Sheet) -> Page {
   Page { number, path: subject.path, file_name: file_name(number), svg: svg.xml() }
 }
 
-fn parent_sheet(node: Node) -> Text { node.parent_number() else overview_number }
-
 fn header(sheet: Sheet, heading: Str, subheading: Str) -> Html {
   title = drawing.text([heading], :heading, Point { x: margin, y: margin }, :start, Ink.plain.color)
   below = Point { x: margin, y: margin + 36 }
   node = sheet.subject
     else return "{title}{drawing.text([subheading], :note, below, :start, Ink.plain.color)}"
   way_up = drawing.text([subheading], :note, below, :start, link_color)
-  target = "{file_name(parent_sheet(node))}#{node.number()}"
+  target = "{file_name(sheet_with_box(node.number()))}#{node.number()}"
   "{title}<a href=\"{target}\">{way_up}</a>"
 }

@@ -1,8 +1,8 @@
 // The text that the commands print.
 import ./area { Area }
-import ./book { Book, overview_number }
+import ./book { Book }
 import ./changes { SheetChanges }
-import ./numbering
+import ./numbering { overview_number }
 import ./outline
 
 pub fn index(book: Book) -> Text {
