@@ -1,12 +1,11 @@
 import ./arrows { Role }
 import ./outline
+import ./samples { book_of, pages_of }
 import ./stamps { Stamp }
-
-fn book_of(source: Str) -> Book { Book.new(outline.parse(source)) }
 
 // Returns the highest of the old list's sheets that clashes with an area of the new one, and how.
 fn clash(old_source: Str, new_source: Str, number: Str) -> (Text, Clash)? {
-  kept = Map.of(page.render_all(book_of(old_source)), page => (page.number, page.svg))
+  kept = Map.of(pages_of(old_source), page => (page.number, page.svg))
   sheets(book_of(new_source), :under(number))
     .filter_map(above => {
       svg = try kept.get(above.page.number)
@@ -186,7 +185,7 @@ fn clash_on_a0(kept_svg: Str, new_source: Str) -> Clash? {
   sheets(book_of(new_source), :under("A1"))[1].clash_with(kept_svg, lacks_own_box: true)
 }
 
-fn marked_a0() -> Text { page.render_all(book_of(marked))[1].svg }
+fn marked_a0() -> Text { pages_of(marked)[1].svg }
 
 test "added classes, tooltips and prefixes make no difference to a clash" (applied: List<Stamp>) {
   svg = marked_a0()

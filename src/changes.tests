@@ -1,4 +1,4 @@
-fn book_of(source: Str) -> Book { Book.new(outline.parse(source)) }
+import ./samples { book_of, pages_of }
 
 fn lines_between(old_source: Str, new_source: Str) -> List<Text> {
   to_activities(book_of(old_source), book_of(new_source))
@@ -63,9 +63,8 @@ test "each list's own bundles are expanded, and its first spelling is shown" {
 }
 
 test "sheets go by number, with the overview first" {
-  small = page.render_all(book_of("- Old"))
-  large =
-    page.render_all(book_of("- New\n - [A10] a\n  - b\n - [A2] c\n  - d\n   - e\n - [A9] f\n  - g"))
+  small = pages_of("- Old")
+  large = pages_of("- New\n - [A10] a\n  - b\n - [A2] c\n  - d\n   - e\n - [A9] f\n  - g")
   details: List<Text> = ["A0", "A2", "A2.1", "A9", "A10"]
   expect to_sheets(small, large).reissue == ["A-0"] + details
   expect to_sheets(large, small) == SheetChanges { reissue: ["A-0"], withdraw: details }

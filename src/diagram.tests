@@ -1,8 +1,7 @@
-import ./outline
-import ./samples
+import ./samples { book_of }
 
 fn each_diagram(seed: Int, check: fn(Sheet, Diagram)) {
-  book = Book.new(outline.parse(samples.source(seed)))
+  book = book_of(samples.source(seed))
   for sheet in [book.overview] + book.details.values() { check(sheet, Diagram.new(book, sheet)) }
 }
 

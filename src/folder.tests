@@ -1,17 +1,16 @@
 import file_details
 import system { FakeDisk }
 import ./book { Book }
-import ./outline
+import ./samples { book_of, pages_of }
 import ./stamps { Stamp }
 
 with Fs, Disk, FileInfo, FileControl = FakeDisk.new()
 
-fn pages_of(source: Str) -> List<Page> { page.render_all(Book.new(outline.parse(source))) }
-
 fn replace_all(pages: [Page]) { replace_sheets("out", :whole, pages, []) }
 
-// The first three are what an editor may do to a picture. The rest put it inside another.
-type Change =
+// What may be added around a sheet's drawing. An editor may add the first three, and the rest put
+// it inside another picture.
+type Wrapping =
   | add_prolog
   | add_attributes
   | add_shapes
@@ -22,11 +21,11 @@ type Change =
   | comment_out
   | quote
 
-fn changed(svg: Str, change: Change) -> Text {
+fn wrapped(svg: Str, wrapping: Wrapping) -> Text {
   (opening, some(rest)) = svg.cut_text("<svg") else panic("it's a picture")
   (attributes, some(body)) = rest.cut('>') else panic("its first tag ends")
   contents = body.trim_end().trim_suffix("</svg>")
-  match change {
+  match wrapping {
     :add_prolog => "<?xml version=\"1.0\"?>\n<!-- <desc>Saved again</desc> -->\n{svg}"
     :add_attributes => svg.replace("<desc>", "<desc\n id=\"desc1\">")
     :add_shapes => "{opening}<svg{attributes}><defs/><g><desc>A logo</desc><path/></g>{body}"
@@ -39,21 +38,30 @@ fn changed(svg: Str, change: Change) -> Text {
   }
 }
 
-test "an edited sheet is removed, and a picture that holds one is kept" (changes: List<Change>) {
+test "an edited sheet is removed, and a picture that holds one is kept" (
+  wrappings: List<Wrapping>,
+) {
   pages = pages_of("- Make")
   var svg = copy pages_of("- Old\n - Cut\n - Build\n - Pack\n  - Seal")[2].svg
-  for change in changes { svg = changed(svg, change) }
+  for wrapping in wrappings { svg = wrapped(svg, wrapping) }
   Fs.files["out/A3.svg"] = copy svg.bytes
 
   replace_all(pages)
-  is_sheet = changes.all(change => change is :add_prolog | :add_attributes | :add_shapes)
+  is_sheet = wrappings.all(wrapping => wrapping is :add_prolog | :add_attributes | :add_shapes)
   expect Fs.files.has("out/A3.svg") == not is_sheet
 }
 
-// Edits to the parts of a sheet that have numbers in them.
-type Edit = unedited | retitle | title_as_file | drop_title | drop_boxes | drop_ids | paste_sheet
+// An edit to the parts of a sheet that have numbers in them.
+type NumberEdit =
+  | unedited
+  | retitle
+  | title_as_file
+  | drop_title
+  | drop_boxes
+  | drop_ids
+  | paste_sheet
 
-fn edited(sheet: Page, how: Edit, file_name: Str) -> Text {
+fn with_edit(sheet: Page, how: NumberEdit, file_name: Str) -> Text {
   (svg, heading) = (sheet.svg, "{sheet.file_name.trim_suffix(".svg")} · ")
   match how {
     :unedited => svg
@@ -70,7 +78,7 @@ test "a sheet is replaced under the name that it was drawn with, and is kept und
   old_pages = pages_of("- Old\n - Cut\n  - Saw\n   - Mark\n{" - Build\n".repeat(10)}  - Glue")
   sheet = old_pages[each(0..old_pages.size)]
   name = "{each("A-0", "A0", "A1", "A1.1", "A11", "A01", "A1.0", "A1.2027")}.svg"
-  svg = edited(sheet, each(Edit.all), name)
+  svg = with_edit(sheet, each(NumberEdit.all), name)
   Fs.files["out/{name}"] = copy svg.bytes
 
   new_pages = pages_of("- New\n - Cut\n  - Saw")
@@ -90,7 +98,10 @@ test "a sheet is replaced under the name that it was drawn with, and is kept und
 
 test "a stamped sheet is still a sheet, and a stamped copy is still a copy" (applied: List<Stamp>) {
   sheet = pages_of("- Old\n - Cut\n  - Saw")[2]
-  svg = stamps.stamped(edited(sheet, each(Edit.unedited, Edit.drop_ids), ""), applied)
+  svg = stamps.stamped(
+    with_edit(sheet, each(NumberEdit.unedited, NumberEdit.drop_ids), ""),
+    applied,
+  )
   for name in ["A1.svg", "A1.2027.svg", "A2.svg"] { Fs.files["out/{name}"] = copy svg.bytes }
 
   replace_all(pages_of("- New"))
@@ -201,7 +212,7 @@ fn draw_only(book: Book, number: Str) {
 
 test "nothing changes if anything else has the name of a sheet above the area" {
   (stranger, name) = (each(Stranger.all), each("A-0.svg", "A1.svg"))
-  book = Book.new(outline.parse("- Make\n - Cut\n  - Saw\n   - Mark"))
+  book = book_of("- Make\n - Cut\n  - Saw\n   - Mark")
   replace_all(page.render_all(book))
   io.save("list", "- Make")
   io.rename("out/{name}", "out/approved.svg")
@@ -228,7 +239,7 @@ fn book_with(jobs: [Job], is_fixed: Bool) -> Book {
     source.add(" - {number} {job.title}\n  rule: {job.rule}\n  - Measure\n   - Gauge {job.name}\n")
   }
 
-  Book.new(outline.parse(source))
+  book_of(source)
 }
 
 test "a kept sheet never leads to another activity's steps, unless it's a lookalike" (

@@ -1,12 +1,13 @@
 import ./outline
+import ./samples { book_of }
 
 fn labels_on(source: Str) -> Labels {
-  book = Book.new(outline.parse(source))
+  book = book_of(source)
   Labels.new(book, book.details[outline.top])
 }
 
 test "a difference is tagged on the box and on its detail sheet" {
-  book = Book.new(outline.parse("""
+  book = book_of("""
     bundle kit: tube, clamp, cap
     - Top
       input: kit
@@ -15,7 +16,7 @@ test "a difference is tagged on the box and on its detail sheet" {
         input: tube
         rule: plan
         output: scrap
-    """))
+    """)
 
   above = Labels.new(book, book.overview)
   expect above.at_ports.map(at_port => at_port?.tags.lines) == [["D1, D2"], none]

@@ -1,4 +1,4 @@
-fn pages_of(source: Str) -> List<Page> { render_all(Book.new(outline.parse(source))) }
+import ./samples { pages_of }
 
 test "each activity with steps has a sheet, which is linked both ways" {
   pages = pages_of("- Make\n - Cut\n - Build\n  - Glue")

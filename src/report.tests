@@ -1,9 +1,4 @@
-import ./page { Page }
-import ./samples
-
-fn book_of(source: Str) -> Book { Book.new(outline.parse(source)) }
-
-fn pages_of(source: Str) -> List<Page> { page.render_all(book_of(source)) }
+import ./samples { book_of, pages_of }
 
 fn numbered(source: Str) -> Text { numbered_list(book_of(source), source) }
 

@@ -1,8 +1,8 @@
-import ./book { Book }
 import ./outline
+import ./samples { book_of }
 
 fn tracks_on(source: Str) -> List<List<Track>> {
-  plan(Book.new(outline.parse(source)).details[outline.top].wiring).map(route => route.tracks)
+  plan(book_of(source).details[outline.top].wiring).map(route => route.tracks)
 }
 
 test "feedback goes over the row to a rule, and under it to an input or equipment" {

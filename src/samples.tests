@@ -1,7 +1,15 @@
-// Random processes for the tests. They use few names, so that forks, joins and loops are common.
+// Books, pages and random processes for the tests.
 import random
 import ./arrows { Role }
+import ./book { Book }
+import ./outline
+import ./page { Page }
 
+pub fn book_of(source: Str) -> Book { Book.new(outline.parse(source)) }
+
+pub fn pages_of(source: Str) -> List<Page> { page.render_all(book_of(source)) }
+
+// There are few names, so that forks, joins and loops are common.
 const plain_names: List<Text> = [
   "a",
   "Solder",

@@ -1,5 +1,5 @@
-import ./book { Book }
 import ./outline
+import ./samples { book_of }
 
 const source = """
   - Top
@@ -14,7 +14,7 @@ const source = """
   """
 
 fn seat(box: Size, role: Role) -> (List<Text>, List<Track>) {
-  wired = Book.new(outline.parse(source)).details[outline.top].wiring
+  wired = book_of(source).details[outline.top].wiring
   side = Seating.new(2, wired, routes.plan(wired)).side(box, role)
   (side.ports.map(id => wired.ports[id].arrow.name), side.tracks)
 }
@@ -29,7 +29,7 @@ test "ports are ordered by where their lines go" {
 
 test "a line to a later box passes below the one to the next box" {
   skipping = "- Top\n - A\n  output: far, near\n - B\n  input: near\n - C\n  input: far"
-  wired = Book.new(outline.parse(skipping)).details[outline.top].wiring
+  wired = book_of(skipping).details[outline.top].wiring
   expect Seating.new(3, wired, routes.plan(wired)).side(0, :output).ports == [1, 0]
 }
 

@@ -1,6 +1,4 @@
-import ./book { Book }
-import ./outline
-import ./page
+import ./samples { pages_of }
 
 const source = """
   bundle Kit: Nut, Bolt
@@ -13,7 +11,7 @@ const source = """
     - Pack
   """
 
-fn drawn() -> Text { page.render_all(Book.new(outline.parse(source)))[1].svg }
+fn drawn() -> Text { pages_of(source)[1].svg }
 
 test "a title is read whole, however it's wrapped" {
   expect Shown.new(drawn()).boxes.map(box => box.title)
