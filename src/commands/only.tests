@@ -3,6 +3,28 @@ import server/scenarios { CommandResult, check_concurrent, read_file, run_comman
 import ../main { with_files, with_list, with_revisions }
 import ../wording
 
+// Returns every file in the folder "out", by its path.
+fn folder_files() -> Map<Text, List<u8>> {
+  scenarios.main_host().edit_disk(disk => disk.files.filter((path, _) => path.starts_with("out/")))
+}
+
+// Expects `--only` of the list "new" to print this error, and to leave the folder as it was.
+fn expect_error(number: Str, message: Str) {
+  before = folder_files()
+  expect run_command("draw new -o out --only {number}")
+    == CommandResult { exit_code: 3, stderr: "sheets: {message}\n" }
+  expect folder_files() == before and not before.is_empty()
+}
+
+// The same, for a kept sheet that would be wrong about the area.
+fn expect_refusal(number: Str, sheet: Str, reason: Str) {
+  remedy = if sheet == "A-0" { "leave out --only" } else { "use --only {sheet}" }
+  expect_error(
+    number,
+    "the folder's {sheet}.svg {reason}, so nothing was written: {remedy} to draw that sheet too",
+  )
+}
+
 const nested = "- Make\n  - Build\n    - Glue\n"
 
 const pump = """
@@ -38,9 +60,7 @@ const pump = """
 
 const pump_sheets = ["A-0", "A0", "A1", "A1.2", "A10", "A2"]
 
-fn pump_files(folder_name: Str) -> List<Text?> {
-  pump_sheets.map(number => read_file("{folder_name}/{number}.svg"))
-}
+fn pump_files() -> List<Text?> { pump_sheets.map(number => read_file("out/{number}.svg")) }
 
 // Draws the pump's list, stamps every sheet, and returns their files.
 fn draw_and_stamp() -> List<Text?> {
@@ -50,20 +70,7 @@ fn draw_and_stamp() -> List<Text?> {
     write_file("out/{number}.svg", svg.replace("</svg>", "<text>Approved</text></svg>"))
   }
 
-  pump_files("out")
-}
-
-// Expects `--only` to refuse because of a kept sheet, and to leave the folder as it was.
-fn expect_refusal(number: Str, sheet: Str, reason: Str) {
-  names = ["A-0", "A0", "A1", "A1.1", "A2", "A2.1"]
-  before = names.map(name => read_file("out/{name}.svg"))
-  expect run_command("draw new -o out --only {number}") == CommandResult {
-    exit_code: 3,
-    stderr: "sheets: the folder's {sheet}.svg {reason}, so nothing was written: "
-      + "use --only {sheet} to draw that sheet too\n",
-  }
-
-  expect names.map(name => read_file("out/{name}.svg")) == before
+  pump_files()
 }
 
 // The area's own sheets.
@@ -97,7 +104,7 @@ test "only replaces and removes its area's sheets, and keeps the other stamps" w
     expect run_command("draw list -o out --only A1").exit_code == 0
     expect run_command("draw list -o full").exit_code == 1
 
-    expect pump_files("out") == stamped[..2] + [read_file("full/A1.svg"), none] + stamped[4..]
+    expect pump_files() == stamped[..2] + [read_file("full/A1.svg"), none] + stamped[4..]
     expect read_file("out/A1.2.2027.svg") == approved
   })
 }
@@ -115,7 +122,7 @@ test "only writes nothing for a number that has no sheet, or a wrong list" with 
     write_file("list", "{pump}    input:")
     expect run_command("draw list -o out --only A1")
       == CommandResult { exit_code: 2, stderr: "sheets: line 28: a name is missing\n" }
-    expect pump_files("out") == stamped
+    expect pump_files() == stamped
   })
 }
 
@@ -132,7 +139,7 @@ test "an area's run that's cut short keeps the other stamps" with scenarios {
     stamped = draw_and_stamp()
     simulate(() => { _ = run_command("draw list -o out --only A1") })
 
-    left = pump_files("out")
+    left = pump_files()
     expect left[..2] == stamped[..2] and left[4..] == stamped[4..]
     expect Set.of(left[2..4].filter_map(svg => svg?.contains("Approved"))).size <= 1
   })
@@ -143,17 +150,10 @@ test "an area's run that's cut short keeps the other stamps" with scenarios {
 test "only writes nothing if a kept box would lead to another activity" with scenarios {
   with_list(nested, () => {
     expect run_command("draw list -o out").exit_code == 0
-    before = pump_files("out")
-    write_file("list", "- Make\n  - Cut\n    - Saw\n  - Build\n    - Glue\n")
-    expect run_command("draw list -o out --only A1") == CommandResult {
-      exit_code: 3,
-      stderr: "sheets: the folder's A0.svg has another title on box A1, so nothing was written: "
-        + "use --only A0 to draw that sheet too\n",
-    }
-
-    expect run_command("draw list -o out --only A2").stderr.contains("A0.svg doesn't have box A2")
-    expect pump_files("out") == before
-    expect run_command("draw list -o out --only A0").exit_code == 0
+    write_file("new", "- Make\n  - Cut\n    - Saw\n  - Build\n    - Glue\n")
+    expect_refusal("A1", "A0", "has another title on box A1")
+    expect_refusal("A2", "A0", "doesn't have box A2")
+    expect run_command("draw new -o out --only A0").exit_code == 0
   })
 }
 
@@ -197,16 +197,11 @@ test "a stamp that adds classes, tooltips and prefixes hides no renumbering" wit
       .replace("xmlns=", "xmlns:ns0=")
     write_file("out/A0.svg", stamped)
 
-    before = pump_files("out")
-    expect run_command("draw new -o out --only A1") == CommandResult {
-      exit_code: 3,
-      stderr: "sheets: the folder's A0.svg has another title on box A1, so nothing was written: "
-        + "use --only A0 to draw that sheet too\n",
-    }
-
+    before = folder_files()
+    expect_refusal("A1", "A0", "has another title on box A1")
     expect run_command("draw old -o out --only A1")
       == CommandResult { stdout: "1 sheet, 0 differences\n" }
-    expect pump_files("out") == before
+    expect folder_files() == before
   })
 }
 
@@ -214,23 +209,13 @@ test "a stamp that adds classes, tooltips and prefixes hides no renumbering" wit
 
 test "only writes nothing if the kept parent box would disagree with its sheet" with scenarios {
   with_list(pump, () => {
-    stamped = draw_and_stamp()
-    write_file("list", pump.replace("Parts", "Castings"))
-    expect run_command("draw list -o out --only A0") == CommandResult {
-      exit_code: 3,
-      stderr: "sheets: the folder's A-0.svg has other arrows on box A0, so nothing was written: "
-        + "leave out --only to draw that sheet too\n",
-    }
+    _ = draw_and_stamp()
+    write_file("new", pump.replace("Parts", "Castings"))
+    expect_refusal("A0", "A-0", "has other arrows on box A0")
 
-    write_file("list", pump.replace("equipment: Press", ""))
-    expect run_command("draw list -o out --only A1.2") == CommandResult {
-      exit_code: 3,
-      stderr: "sheets: the folder's A1.svg marks a difference that's been mended at box A1.2, "
-        + "so nothing was written: use --only A1 to draw that sheet too\n",
-    }
-
-    expect pump_files("out") == stamped
-    expect run_command("draw list -o out --only A1")
+    write_file("new", pump.replace("equipment: Press", ""))
+    expect_refusal("A1.2", "A1", "marks a difference that's been mended at box A1.2")
+    expect run_command("draw new -o out --only A1")
       == CommandResult { stdout: "2 sheets, 0 differences\n" }
   })
 }
@@ -268,25 +253,18 @@ test "only goes ahead past a missing sheet, but not a file that it can't compare
   with_list(nested, () => {
     expect run_command("draw list -o out --only A1")
       == CommandResult { stdout: "1 sheet, 0 differences\n" }
-    drawn = read_file("out/A1.svg")
-    expect read_file("out/A0.svg") is none and drawn is not none
+    expect folder_files().keys() == ["out/A1.svg"]
 
-    write_file("list", nested.replace("Glue", "Weld"))
-    mine = "<svg><g class=\"box\" id=\"A1\"><text>Mine</text></g></svg>"
+    write_file("new", nested.replace("Glue", "Weld"))
+    write_file("out/A0.svg", "<svg><g class=\"box\" id=\"A1\"><text>Mine</text></g></svg>")
+    expect_error(
+      "A1",
+      "the folder's A0.svg isn't a sheet from this program, so nothing was written",
+    )
+
     flattened = "<svg><title>A0 · Make</title><desc>{wording.signature}</desc><path/></svg>"
-    for (svg, reason) in [
-      (mine, "isn't a sheet from this program, so nothing was written"),
-      (
-        flattened,
-        "has been edited too far to compare box A1, so nothing was written: "
-          + "use --only A0 to draw that sheet too",
-      ),
-    ] {
-      write_file("out/A0.svg", svg)
-      expect run_command("draw list -o out --only A1")
-        == CommandResult { exit_code: 3, stderr: "sheets: the folder's A0.svg {reason}\n" }
-      expect read_file("out/A0.svg") == svg and read_file("out/A1.svg") == drawn
-    }
+    write_file("out/A0.svg", flattened)
+    expect_refusal("A1", "A0", "has been edited too far to compare box A1")
   })
 }
 
