@@ -5,7 +5,6 @@ model.py.
 import math
 import os
 import re
-import subprocess
 import xml.etree.ElementTree as xml
 from itertools import combinations
 from pathlib import Path
@@ -13,6 +12,7 @@ from pathlib import Path
 from model import Process, random_list, with_some_numbers
 from picture import (WIDTHS, around, grown, heading, is_inside, mark_area, on_page, overlaps, points, read_line,
                      rect_area, rows, seen_from, text_area, words)
+from program import run_program
 
 HEADINGS = {"input": (1, 0), "rule": (0, 1), "output": (1, 0), "equipment": (0, -1)}
 OPPOSITE = {"input": "output", "rule": "equipment", "output": "input", "equipment": "rule"}
@@ -303,12 +303,6 @@ def check_sheet(process, number, parent, parent_sheet, tags):
         if name in links:
             numbered.update(check_sheet(process, name, step, number, tags))
     return numbered
-
-
-def run_program(*arguments):
-    run = subprocess.run([os.environ["PROGRAM"], *arguments], capture_output=True, encoding="utf-8")
-    assert run.stderr == "", run.stderr
-    return run.returncode, run.stdout
 
 
 def check_list(source):

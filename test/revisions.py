@@ -6,19 +6,27 @@ import os
 import random
 import re
 import shutil
-import subprocess
+from dataclasses import dataclass
 from pathlib import Path
 from xml.etree import ElementTree
 
 from model import ROLES, Process, changes, in_area, in_order, random_list, with_some_numbers, wrong_sheet_above
+from program import run_program, try_program
 
 SVG = "{http://www.w3.org/2000/svg}"
 
 
-def run_program(*arguments):
-    run = subprocess.run([os.environ["PROGRAM"], *arguments], capture_output=True, encoding="utf-8")
-    assert run.stderr == "", run.stderr
-    return run.returncode, run.stdout
+@dataclass
+class Revision:
+    """A list, and the name of its file. Its activities and its sheets' bytes go by number."""
+    name: str
+    process: Process
+    activities: dict
+    sheets: dict
+
+
+def sheets_in_folder():
+    return {path.stem: path.read_bytes() for path in Path("out").iterdir()}
 
 
 def revised(source, draw):
@@ -41,10 +49,10 @@ def revised(source, draw):
 
 
 def read_revision(name, source):
-    """Returns the list's process, its activities by number, and its sheets' files by number."""
+    """Saves and draws a list, and checks that `number` keeps its sheets."""
     Path(name).write_text(source, encoding="utf-8")
     run_program("draw", name, "-o", "out")
-    sheets = {path.stem: path.read_bytes() for path in Path("out").iterdir()}
+    sheets = sheets_in_folder()
 
     # Each title is on one line, and no two are the same.
     process, index = Process(source), run_program("check", name)[1].split("\n\n")[0]
@@ -61,17 +69,17 @@ def read_revision(name, source):
     assert run_program("number", name) == (0, "\n".join(lines))
     Path("numbered").write_text("\n".join(lines), encoding="utf-8")
     run_program("draw", "numbered", "-o", "out")
-    assert {path.stem: path.read_bytes() for path in Path("out").iterdir()} == sheets
-    return process, activities, sheets
+    assert sheets_in_folder() == sheets
+    return Revision(name, process, activities, sheets)
 
 
-def check_changes(old_name, old, new_name, new):
-    reissue = [number for number, svg in new[2].items() if old[2].get(number) != svg]
-    withdraw = [number for number in old[2] if number not in new[2]]
-    lines = changes(*old[:2], *new[:2]) + [
+def check_changes(old, new):
+    reissue = [number for number, svg in new.sheets.items() if old.sheets.get(number) != svg]
+    withdraw = [number for number in old.sheets if number not in new.sheets]
+    lines = changes(old.process, old.activities, new.process, new.activities) + [
         f"{heading}: {', '.join(in_order(numbers)) or 'none'}"
         for heading, numbers in [("Reissue", reissue), ("Withdraw", withdraw)]]
-    assert run_program("changes", old_name, new_name) == (1 if reissue or withdraw else 0, "\n".join(lines) + "\n")
+    assert run_program("changes", old.name, new.name) == (1 if reissue or withdraw else 0, "\n".join(lines) + "\n")
 
 
 def with_stamp(svg):
@@ -85,28 +93,27 @@ def with_stamp(svg):
     return ElementTree.tostring(root)
 
 
-def check_areas(old, new_name, new):
+def check_areas(old, new):
     for stamp in [lambda svg: svg.replace(b"</svg>", b"<text>Approved</text></svg>"), with_stamp]:
-        check_stamped_areas(old, {number: stamp(svg) for number, svg in old[2].items()}, new_name, new)
+        check_stamped_areas(old, {number: stamp(svg) for number, svg in old.sheets.items()}, new)
 
 
-def check_stamped_areas(old, stamped, new_name, new):
-    report = re.findall(r"(D\d+ \(line (\d+)\): .*\n)", run_program("check", new_name)[1])
-    for area in new[2].keys() - {"A-0"}:
+def check_stamped_areas(old, stamped, new):
+    report = re.findall(r"(D\d+ \(line (\d+)\): .*\n)", run_program("check", new.name)[1])
+    for area in new.sheets.keys() - {"A-0"}:
         shutil.rmtree("out")
         Path("out").mkdir()
         for number, svg in stamped.items():
             Path(f"out/{number}.svg").write_bytes(svg)
-        run = subprocess.run([os.environ["PROGRAM"], "draw", new_name, "-o", "out", "--only", area],
-                             capture_output=True, encoding="utf-8")
-        left = {path.stem: path.read_bytes() for path in Path("out").iterdir()}
-        if sheet := wrong_sheet_above(area, *old[:2], *new[:2]):
+        run = try_program("draw", new.name, "-o", "out", "--only", area)
+        left = sheets_in_folder()
+        if sheet := wrong_sheet_above(area, old.process, old.activities, new.process, new.activities):
             assert (run.returncode, run.stdout, left) == (3, "", stamped) and f" {sheet}.svg " in run.stderr, area
             continue
 
-        drawn = {number: svg for number, svg in new[2].items() if in_area(area, number)}
+        drawn = {number: svg for number, svg in new.sheets.items() if in_area(area, number)}
         assert left == drawn | {number: svg for number, svg in stamped.items() if not in_area(area, number)}, area
-        lines = [text for text, line in report if int(line) in [new[1][number]["line"] for number in drawn]]
+        lines = [text for text, line in report if int(line) in [new.activities[number]["line"] for number in drawn]]
         total = f"{len(drawn)} sheet{'s' * (len(drawn) != 1)}, {len(lines)} difference{'s' * (len(lines) != 1)}\n"
         assert (run.returncode, run.stdout, run.stderr) == (1 if lines else 0, "".join(lines) + total, ""), area
 
@@ -118,10 +125,10 @@ for seed in range(int(os.environ.get("SEEDS", 40))):
         if seed % 2:
             source = Path("numbered").read_text(encoding="utf-8")
         new = read_revision("new", revised(source, random.Random(seed)))
-        check_changes("old", old, "new", new)
-        check_changes("new", new, "old", old)
-        check_areas(old, "new", new)
-        check_areas(new, "old", old)
+        check_changes(old, new)
+        check_changes(new, old)
+        check_areas(old, new)
+        check_areas(new, old)
     except Exception:
         print(f"Seed {seed} failed:", source, sep="\n")
         raise
