@@ -7,6 +7,7 @@ import ./area { Area }
 import ./book { Book, file_name }
 import ./changes
 import ./folder
+import ./mistakes { Mistake }
 import ./numbering { overview_number }
 import ./outline
 import ./page
@@ -44,7 +45,7 @@ fn read_book(path: Path) -> Book { parse_book(read_list(path)) }
 
 // With two lists, a mistake has to say which one it's in.
 fn read_revision(file: cli.File) -> Book {
-  read_book(file.path()) catch outline.Mistake(mistake) {
+  read_book(file.path()) catch Mistake(mistake) {
     fail Stop { exit_code: bad_input, message: "\"{file.text()}\": {describe(mistake)}" }
   }
 }
@@ -55,7 +56,7 @@ fn parse_book(source: Str) -> Book {
   sheets
 }
 
-fn describe(mistake: outline.Mistake) -> Text { "line {mistake.line}: {mistake.problem.message}" }
+fn describe(mistake: Mistake) -> Text { "line {mistake.line}: {mistake.problem.message}" }
 
 fn chosen_area(sheets: Book, only: Text?) -> Area {
   number = only else return :whole
@@ -137,8 +138,7 @@ fn main() -> u8 {
   run(command) catch e {
     match e {
       Stop(stop) => io.report(stop.exit_code, "sheets: {system.unquoted_line(stop.message)}")
-      outline.Mistake(mistake) =>
-        io.report(bad_input, "sheets: {system.unquoted_line(describe(mistake))}")
+      Mistake(mistake) => io.report(bad_input, "sheets: {system.unquoted_line(describe(mistake))}")
       folder.OutOfDate(found) =>
         io.report(lost_output, "sheets: {system.unquoted_line(describe_clash(found))}")
       io.Error(failure) => io.report(lost_output, "sheets: {failure}")

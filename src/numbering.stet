@@ -2,8 +2,9 @@
 // step, and A2.1 for the first step of that, unless the list fixes other numbers.
 part proofs/numbering
 
+import ./mistakes { Mistake }
 import ./outline {
-  Activity, ActivityId, Mistake, Position, fixed_of, gives_numbers_once, is_tree, max_position, top,
+  Activity, ActivityId, Position, fixed_of, gives_numbers_once, is_tree, max_position, top,
 }
 
 // `path` has the position of each step on the way down from the top activity.
@@ -233,7 +234,7 @@ pub fn all_nodes(activities: [Activity]) -> List<Node> {
 }
 
 // Whether a text from a sheet or a file's name has the form of an activity's number. It's stricter
-// than `outline.looks_like_number`, since a file such as A1..svg is the user's.
+// than `list_line.looks_like_number`, since a file such as A1..svg is the user's.
 pub fn is_number(text: Str) -> Bool {
   positions = text.strip_prefix("A") else return false
   positions.split('.').all(part => part.parse_digits(10) is not none)

@@ -1,3 +1,5 @@
+import unicode
+
 fn arrows_of(activity: Activity) -> List<Text> {
   activity.arrows.map(arrow => "{arrow.role.name} {arrow.name}")
 }

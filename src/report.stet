@@ -2,8 +2,8 @@
 import ./area { Area }
 import ./book { Book }
 import ./changes { SheetChanges }
+import ./list_line
 import ./numbering { overview_number }
-import ./outline
 
 pub fn index(book: Book) -> Text {
   var text = ""
@@ -20,7 +20,7 @@ pub fn numbered_list(book: Book, source: Str) -> Text {
   var lines = source.split('\n').map(line => Text(line))
   for node in numbering.all_nodes(book.process.activities) {
     edit line = lines[book.activity(node).line - 1]
-    line = outline.with_number(line, node.number())
+    line = list_line.with_number(line, node.number())
   }
 
   lines.join("\n")
