@@ -90,67 +90,76 @@ pub fn looks_like_number(text: Str) -> Bool {
   not positions.is_empty() and positions.bytes.all(byte => byte.is_digit() or byte == '.')
 }
 
-// Returns a bundle's name, and then its members. Either may have colons, as "Epoxy 2:1" does.
-fn cut_bundle_name(declaration: Str) -> (Str, Str) {
-  (name, some(listed)) = cut_name(declaration, ':') else fail Problem.bad_bundle
-  if open_quote(declaration) is not none { return (name, listed) }
-
-  colons = colons_outside_members(declaration)
-  ends = colons.filter(at => colons.size == 1 or begins_with_space(declaration[at + 1..]))
-  [end] = ends else fail Problem.unclear_bundle
-  (declaration[..end], declaration[end + 1..])
-}
-
-// Returns the positions of the colons that aren't inside a quoted member. A member may begin after
-// any colon until one has a space after it, and after any comma but those before the first colon.
-fn colons_outside_members(declaration: Str) -> List<Int> {
-  var colons = List<Int>(), at = 0, is_past_name = false
-  while declaration[at..].bytes.find_in(separators) is some(offset) {
-    is_colon = declaration[at + offset] == ':'
-    if is_colon { colons.push(at + offset) }
-    at += offset + 1
-
-    rest = declaration[at..]
-    may_begin_member = if is_colon { not is_past_name } else { not colons.is_empty() }
-    if is_colon and begins_with_space(rest) { is_past_name = true }
-    if may_begin_member
-        and open_quote(rest) is not none
-        and cut_name(rest, ',') is some((_, after)) {
-      others = after else return colons
-      at = declaration.size - others.size - 1
-    }
-  }
-
-  colons
-}
-
-const separators = ascii_set(":,")
-
-fn begins_with_space(text: Str) -> Bool { spelling.cut_margin(text).0.chars.any(c => c.is_space()) }
-
+// Returns the names on a line of arrows, or a bundle's members.
 pub fn cut_names(listed: Str) -> List<Text> {
   var names = List<Text>(), rest = listed
   loop {
-    (written, after) = cut_name(rest, ',') else fail Problem.bad_quotes
+    (written, others) = match read_quotes(rest, ',') {
+      :unquoted => rest.cut(',')
+      :misquoted => fail Problem.bad_quotes
+      :quoted(name, after) => (name, after.strip_prefix(","))
+    }
+
     names.push(tidy_name(written))
-    rest = after else return names
+    rest = others else return names
   }
 }
 
-// Returns the name before a separator, and what follows it. A name in double quotes can have
-// separators of its own. Returns none if the quotes are wrong.
-fn cut_name(text: Str, separator: u8) -> (Str, Str?)? {
-  require separator < 128
+// How a name is written. `after` is empty, or begins with the separator that follows the name.
+type Quoting = unquoted | misquoted | quoted(name: Str, after: Str)
 
-  (quoted, closing) = open_quote(text) else return text.cut(separator)
-  (name, after_quote) = quoted.cut_text(closing)
-  (stray, rest) = (try after_quote).cut(separator)
-  if spelling.looks_empty(stray) { (name, rest) } else { none }
-}
-
-// If a text begins with a quote, returns what follows it, and the quote that would close it.
-fn open_quote(text: Str) -> (Str, Str)? {
+// Reads the name that a text begins with, if it's in quotes. It can then hold separators.
+fn read_quotes(text: Str, separator: u8) -> Quoting {
   (_, written) = spelling.cut_margin(text)
   (opening, closing) = if written.starts_with("“") { ("“", "”") } else { ("\"", "\"") }
-  (try written.strip_prefix(opening), closing)
+  opened = written.strip_prefix(opening) else return :unquoted
+  (name, some(closed)) = opened.cut_text(closing) else return :misquoted
+  (_, after) = spelling.cut_margin(closed)
+  if after.is_empty() or after[0] == separator { :quoted(name, after) } else { :misquoted }
+}
+
+// Returns a bundle's name, and then its members. Either may have colons, as "Epoxy 2:1" does.
+fn cut_bundle_name(declaration: Str) -> (Str, Str) {
+  match read_quotes(declaration, ':') {
+    :unquoted => {
+      end = end_of_unquoted_name(declaration)
+      (declaration[..end], declaration[end + 1..])
+    }
+    :misquoted => fail Problem.bad_bundle
+    :quoted(name, after) => (name, after.strip_prefix(":") else fail Problem.bad_bundle)
+  }
+}
+
+// The name ends at the only colon, or else at the only one that has a space after it.
+fn end_of_unquoted_name(declaration: Str) -> Int {
+  colons = colons_outside_members(declaration)
+  if colons.is_empty() { fail Problem.bad_bundle }
+  ends = colons.filter(colon => colons.size == 1 or colon.is_before_space)
+  [end] = ends else fail Problem.unclear_bundle
+  end.at
+}
+
+data Colon { at: Int, is_before_space: Bool }
+
+const separators = ascii_set(":,")
+
+// Goes from one separator to the next, from the first colon on, and skips each quoted member. One
+// may begin after any comma, and after any colon until one has had a space after it.
+fn colons_outside_members(declaration: Str) -> List<Colon> {
+  var colons = List<Colon>(), is_past_name = false, next = declaration.find(':')
+  while next is some(at) {
+    var rest = declaration[at + 1..]
+    is_colon = declaration[at] == ':'
+    may_begin_member = not (is_colon and is_past_name)
+    if is_colon {
+      is_before_space = spelling.cut_margin(rest).0.chars.any(c => c.is_space())
+      colons.push(Colon { at, is_before_space })
+      if is_before_space { is_past_name = true }
+    }
+
+    if may_begin_member and read_quotes(rest, ',') is :quoted(_, after) { rest = after }
+    next = rest.bytes.find_in(separators).map(offset => declaration.size - rest.size + offset)
+  }
+
+  colons
 }
