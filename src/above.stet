@@ -15,18 +15,18 @@ import ./spelling
 // way.
 pub data Above { page: Page, box: Text, listed: Listed, is_parent: Bool, outer_file: Text? }
 
-pub table Clash  | message: Str {
-  unreadable     | "has been edited too far to compare"
-  no_box         | "doesn't have"
-  other_activity | "has another title on"
-  other_heading  | "has another title in the heading above"
-  other_arrows   | "has other arrows on"
-  old_mark       | "marks a difference that's been mended at"
-  new_mark       | "has no mark for a new difference at"
-}
+// Why a kept sheet would be wrong about its box on the way, or can't be shown to be right.
+pub type Clash =
+  | unreadable  // An edit has removed something that the box is compared by.
+  | no_box
+  | other_activity  // The box has another title.
+  | other_heading
+  | other_arrows
+  | old_mark  // It marks a difference that the list no longer has.
+  | new_mark  // The list has a difference that it doesn't mark.
 
-// Returns them from the overview down.
-pub fn sheets(book: Book, area: Area) -> List<Above> {
+// Returns the sheets above an area, from the overview down.
+pub fn way_down(book: Book, area: Area) -> List<Above> {
   :under(top) = area else return []
   var found = List<Above>(), sheet: read Sheet = book.overview
   while sheet.boxes.first_where(box => Area.under(box.number()).has(top)) is some(box) {

@@ -6,7 +6,7 @@ import ./stamps { Stamp }
 // Returns the highest of the old list's sheets that clashes with an area of the new one, and how.
 fn clash(old_source: Str, new_source: Str, number: Str) -> (Text, Clash)? {
   kept = Map.of(pages_of(old_source), page => (page.number, page.svg))
-  sheets(book_of(new_source), :under(number))
+  way_down(book_of(new_source), :under(number))
     .filter_map(above => {
       svg = try kept.get(above.page.number)
       (above.page.number, try above.clash_with(svg, lacks_own_box: false))
@@ -19,9 +19,9 @@ const pack = " - Pack\n  - Saw\n   - Mark\n"
 
 test "the sheets above an area lead down to it" {
   book = book_of("- Make\n - [A1] Cut\n  - Saw\n - [A10] Pack\n  - Fold\n  - Seal\n   - Heat")
-  expect sheets(book, :under("A10.2")).map(above => (above.page.number, above.box))
+  expect way_down(book, :under("A10.2")).map(above => (above.page.number, above.box))
     == [("A-0", "A0"), ("A0", "A10"), ("A10", "A10.2")]
-  expect sheets(book, :whole).is_empty()
+  expect way_down(book, :whole).is_empty()
 }
 
 test "a renumbered activity clashes, even if the new numbers have been fixed" {
@@ -182,7 +182,7 @@ fn revisions_of_marked() -> List<Text> {
 }
 
 fn clash_on_a0(kept_svg: Str, new_source: Str) -> Clash? {
-  sheets(book_of(new_source), :under("A1"))[1].clash_with(kept_svg, lacks_own_box: true)
+  way_down(book_of(new_source), :under("A1"))[1].clash_with(kept_svg, lacks_own_box: true)
 }
 
 fn marked_a0() -> Text { pages_of(marked)[1].svg }

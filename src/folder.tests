@@ -207,7 +207,7 @@ test "whatever is outside an area is kept, and whatever is inside it is treated 
 
 fn draw_only(book: Book, number: Str) {
   chosen = Area.under(number)
-  replace_sheets("out", chosen, page.render_area(book, chosen), above.sheets(book, chosen))
+  replace_sheets("out", chosen, page.render_area(book, chosen), above.way_down(book, chosen))
 }
 
 test "nothing changes if anything else has the name of a sheet above the area" {

@@ -35,10 +35,13 @@ data Draw {
 Command is cli.Cli
 Draw is cli.Cli { out as "-o --out FOLDER", only as "--only NUMBER" }
 
-data Stop { exit_code: u8, message: Text }
+// These failures and the other modules' are all put into words by `main`.
+data UnreadableList { error: io.Error }
+data MistakeInRevision { file: Text, mistake: Mistake }
+data NoSuchArea { number: Text }
 
 fn read_list(path: Path) -> Text {
-  io.read_text(path) catch e { fail Stop { exit_code: bad_input, message: "{e}" } }
+  io.read_text(path) catch error { fail UnreadableList { error } }
 }
 
 fn read_book(path: Path) -> Book { parse_book(read_list(path)) }
@@ -46,62 +49,37 @@ fn read_book(path: Path) -> Book { parse_book(read_list(path)) }
 // With two lists, a mistake has to say which one it's in.
 fn read_revision(file: cli.File) -> Book {
   read_book(file.path()) catch Mistake(mistake) {
-    fail Stop { exit_code: bad_input, message: "\"{file.text()}\": {describe(mistake)}" }
+    fail MistakeInRevision { file: file.text(), mistake }
   }
 }
 
 fn parse_book(source: Str) -> Book {
-  sheets = Book.new(outline.parse(source))
-  numbering.check_positions(sheets.process.activities)
-  sheets
+  book = Book.new(outline.parse(source))
+  numbering.check_positions(book.process.activities)
+  book
 }
 
-fn describe(mistake: Mistake) -> Text { "line {mistake.line}: {mistake.problem.message}" }
-
-fn chosen_area(sheets: Book, only: Text?) -> Area {
+fn chosen_area(book: Book, only: Text?) -> Area {
   number = only else return :whole
-  area.find(sheets, number) else fail Stop {
-    exit_code: bad_input,
-    message: "\"{number}\" isn't the number of an activity that has steps",
-  }
+  area.find(book, number) else fail NoSuchArea { number }
 }
 
-fn save_sheets(sheets: Book, chosen: Area, out: Path) {
-  claim before folder.replace_sheets(_, _, saved, _) { saved == page.render_area(sheets, chosen) }
+fn save_sheets(book: Book, chosen: Area, out: Path) {
+  claim before folder.replace_sheets(_, _, saved, _) { saved == page.render_area(book, chosen) }
 
-  pages = page.render_area(sheets, chosen)
-  folder.replace_sheets(
-    out,
-    chosen,
-    pages,
-    above.sheets(sheets, chosen),
-  ) catch folder.InTheWay(found) {
-    message =
-      "the folder's {found.file_name} isn't a sheet from this program, so nothing was written"
-    fail Stop { exit_code: lost_output, message }
-  }
+  pages = page.render_area(book, chosen)
+  folder.replace_sheets(out, chosen, pages, above.way_down(book, chosen))
 }
 
-fn describe_clash(found: folder.OutOfDate) -> Text {
-  remedy = if found.sheet == overview_number {
-    "leave out --only"
-  } else {
-    "use --only {found.sheet}"
-  }
-
-  "the folder's {file_name(found.sheet)} {found.clash.message} box {found.box}, "
-    + "so nothing was written: {remedy} to draw that sheet too"
-}
-
-fn print_report(sheets: Book, chosen: Area, preface: Str) -> u8 {
-  io.write_stdout(preface + report.differences(sheets, chosen))
-  if sheets.difference_count(chosen) > 0 { sheets_differ } else { 0 }
+fn print_report(book: Book, chosen: Area, preface: Str) -> u8 {
+  io.write_stdout(preface + report.differences(book, chosen))
+  if book.difference_count(chosen) > 0 { sheets_differ } else { 0 }
 }
 
 fn print_changes(old_book: Book, new_book: Book) -> u8 {
-  sheets = changes.to_sheets(page.render_all(old_book), page.render_all(new_book))
-  io.write_stdout(report.revision(changes.to_activities(old_book, new_book), sheets))
-  if sheets.is_empty() { 0 } else { sheets_differ }
+  changed = changes.to_sheets(page.render_all(old_book), page.render_all(new_book))
+  io.write_stdout(report.revision(changes.to_activities(old_book, new_book), changed))
+  if changed.is_empty() { 0 } else { sheets_differ }
 }
 
 fn run(command: Command) -> u8 {
@@ -115,14 +93,14 @@ fn run(command: Command) -> u8 {
 
   match command {
     :check(file) => {
-      sheets = read_book(file.path())
-      print_report(sheets, :whole, "{report.index(sheets)}\n")
+      book = read_book(file.path())
+      print_report(book, :whole, "{report.index(book)}\n")
     }
     :draw(file, options) => {
-      sheets = read_book(file.path())
-      chosen = chosen_area(sheets, options.only)
-      save_sheets(sheets, chosen, options.out.path())
-      print_report(sheets, chosen, "")
+      book = read_book(file.path())
+      chosen = chosen_area(book, options.only)
+      save_sheets(book, chosen, options.out.path())
+      print_report(book, chosen, "")
     }
     :number(file) => {
       source = read_list(file.path())
@@ -137,11 +115,46 @@ fn main() -> u8 {
   command = cli.read<Command>("sheets") catch e { return cli.report(e) }
   run(command) catch e {
     match e {
-      Stop(stop) => io.report(stop.exit_code, "sheets: {system.unquoted_line(stop.message)}")
-      Mistake(mistake) => io.report(bad_input, "sheets: {system.unquoted_line(describe(mistake))}")
-      folder.OutOfDate(found) =>
-        io.report(lost_output, "sheets: {system.unquoted_line(describe_clash(found))}")
+      UnreadableList(list) => stop(bad_input, "{list.error}")
+      Mistake(mistake) => stop(bad_input, describe_mistake(mistake))
+      MistakeInRevision(found) =>
+        stop(bad_input, "\"{found.file}\": {describe_mistake(found.mistake)}")
+      NoSuchArea(asked) =>
+        stop(bad_input, "\"{asked.number}\" isn't the number of an activity that has steps")
+      folder.InTheWay(found) => stop(lost_output, describe_in_the_way(found))
+      folder.OutOfDate(found) => stop(lost_output, describe_out_of_date(found))
       io.Error(failure) => io.report(lost_output, "sheets: {failure}")
     }
   }
+}
+
+fn stop(exit_code: u8, message: Str) -> u8 {
+  io.report(exit_code, "sheets: {system.unquoted_line(message)}")
+}
+
+fn describe_mistake(mistake: Mistake) -> Text { "line {mistake.line}: {mistake.problem.message}" }
+
+fn describe_in_the_way(found: folder.InTheWay) -> Text {
+  "the folder's {found.file_name} isn't a sheet from this program, so nothing was written"
+}
+
+fn describe_out_of_date(found: folder.OutOfDate) -> Text {
+  (file, box) = ("the folder's {file_name(found.sheet)}", found.box)
+  reason = match found.clash {
+    :unreadable => "{file} has been edited too far to compare box {box}"
+    :no_box => "{file} doesn't have box {box}"
+    :other_activity => "{file} has another title on box {box}"
+    :other_heading => "{file} has another title in the heading above box {box}"
+    :other_arrows => "{file} has other arrows on box {box}"
+    :old_mark => "{file} marks a difference that's been mended at box {box}"
+    :new_mark => "{file} has no mark for a new difference at box {box}"
+  }
+
+  remedy = if found.sheet == overview_number {
+    "leave out --only"
+  } else {
+    "use --only {found.sheet}"
+  }
+
+  "{reason}, so nothing was written: {remedy} to draw that sheet too"
 }

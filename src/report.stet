@@ -36,13 +36,14 @@ pub fn differences(book: Book, area: Area) -> Text {
     }
   }
 
-  sheets = sheet_count.with_noun("sheet", "sheets")
-  text + "{sheets}, {book.difference_count(area).with_noun("difference", "differences")}\n"
+  sheet_total = sheet_count.with_noun("sheet", "sheets")
+  difference_total = book.difference_count(area).with_noun("difference", "differences")
+  text + "{sheet_total}, {difference_total}\n"
 }
 
-pub fn revision(activity_lines: [Text], sheets: SheetChanges) -> Text {
+pub fn revision(activity_lines: [Text], changed: SheetChanges) -> Text {
   activity_lines.map(line => "{line}\n").join("")
-    + "Reissue: {listed(sheets.reissue)}\nWithdraw: {listed(sheets.withdraw)}\n"
+    + "Reissue: {listed(changed.reissue)}\nWithdraw: {listed(changed.withdraw)}\n"
 }
 
 fn listed(numbers: [Text]) -> Text {
