@@ -7,8 +7,8 @@ import ./balance { Difference }
 import ./bundles { Bundles }
 import ./elements { Element }
 import ./numbering
-import ./shown_lines { Shape, ShownLines }
 import ./shown_bundles { Clues }
+import ./shown_lines { Shape, ShownLines }
 import ./spelling
 import ./wording
 
@@ -118,7 +118,7 @@ fn Shown.clues(self, at_box: [Arrow], listed: Listed) -> Clues {
     names_at_box: Set.of(at_box.map(arrow => arrow.name)),
 
     // An arrow that crosses the edge with no label of its own has to be in a bundle there.
-    proven_members: @added_at_edge().difference(labels),
+    sure_members: @added_at_edge().difference(labels),
     labels,
     listed_bundles: listed.bundles,
     listed_plain_names: Set.of(listed.arrows.map(arrow => arrow.name)),

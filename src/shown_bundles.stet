@@ -9,8 +9,8 @@ pub data Clues {
   // From the kept sheet:
   notes: Set<Text>,
   labels: Set<Text>,
-  names_at_box: Set<Text>,    // What the box's lines are called, whether bundles or not.
-  proven_members: Set<Text>,  // Plain arrows that the sheet shows to be in some bundle.
+  names_at_box: Set<Text>,  // What the box's lines are called, whether bundles or not.
+  sure_members: Set<Text>,  // Plain arrows that the sheet shows to be in some bundle.
 
   // From the list as it is now:
   listed_bundles: Bundles,        // The bundles that it gives the sheet.
@@ -21,7 +21,7 @@ pub data Clues {
 pub fn Clues.bundles(self) -> Bundles {
   member_texts = @member_texts()
   vocabulary =
-    Vocabulary.new(@listed_plain_names.union(@proven_members).union(Set.of(member_texts.keys())))
+    Vocabulary.new(@listed_plain_names.union(@sure_members).union(Set.of(member_texts.keys())))
 
   dropped_members = @dropped_members()
   var bundles = Bundles {}, accounted_for = copy @names_at_box
@@ -82,22 +82,20 @@ fn Clues.likeliest_name(self, names: [Str], note: Str) -> Text? {
 // Whether a name is a label's, or could be a member in another note. A bundle's name is, unless
 // just the sheet's own box has that bundle.
 fn Clues.is_used(self, name: Str, own_note: Str) -> Bool {
-  @labels.has(name)
-    or @notes.any(
-      note => note != own_note
-        and note.contains(name)
-        and (stands_after(name_sign, name, note) or stands_after(member_sign, name, note))
-    )
-}
+  if @labels.has(name) { return true }
 
-// Whether a text has a name directly after a sign, and then either ends or begins another member.
-fn stands_after(sign: Str, name: Str, text: Str) -> Bool {
-  "{text}{member_sign}".contains("{sign}{name}{member_sign}")
+  // With one more sign at its end, a note has one after its last member too.
+  as_member = [name_sign, member_sign].map(before => "{before}{name}{member_sign}")
+  @notes.any(note => {
+    if note == own_note or not note.contains(name) { return false }
+    closed = "{note}{member_sign}"
+    as_member.any(pattern => closed.contains(pattern))
+  })
 }
 
 // Returns the members that the sheet is sure to have, and that none of the list's bundles has now.
 fn Clues.dropped_members(self) -> Set<Text> {
-  @proven_members.difference(Set.of(@listed_bundles.members.values().flat_map(members => members)))
+  @sure_members.difference(Set.of(@listed_bundles.members.values().flat_map(members => members)))
 }
 
 // Returns the list's members if they'd be written as this text, unless it could have a dropped one.
@@ -113,13 +111,14 @@ fn Clues.members_as_listed(
 }
 
 fn could_have(member_text: Str, name: Str) -> Bool {
-  member_text.contains(name) and stands_after(member_sign, name, "{member_sign}{member_text}")
+  member_text.contains(name)
+    and "{member_sign}{member_text}{member_sign}".contains("{member_sign}{name}{member_sign}")
 }
 
 // How likely a name is to be a bundle's next member. Fields are compared in order. A name that
 // isn't at the box or in an earlier note has to be somewhere, so it goes first. The rest are ranked
 // as in NameFit: by the sheet, then by the list, and then by length.
-data MemberFit { needs_a_place: Bool, is_proven: Bool, is_listed: Bool, size: Int }
+data MemberFit { needs_a_place: Bool, is_sure: Bool, is_listed: Bool, size: Int }
 
 MemberFit is Ordered
 
@@ -138,7 +137,7 @@ fn Clues.members_by_fit(
     names = (try choices.get(start)).filter(name => name != bundle and not members.has(name))
     member = try names.max_by(name => MemberFit {
       needs_a_place: not accounted_for.has(name),
-      is_proven: @proven_members.has(name),
+      is_sure: @sure_members.has(name),
       is_listed: @listed_plain_names.has(name),
       size: name.size,
     })

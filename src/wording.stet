@@ -110,7 +110,7 @@ pub fn definition(name: Str, members: [Text]) -> Text {
   "{name}{name_sign}{members.join(member_sign)}"
 }
 
-pub type Note = bundle(definition: Text) | difference(number: Text, Difference)
+pub type Note = bundle(definition: Str) | difference(number: Str, Difference)
 
 pub fn read_note(words: Str) -> Note? {
   (tag, some(rest)) = words.cut_text(": ") else return none
