@@ -48,7 +48,7 @@
 - `changes` calls a title retitled even if just its case differs, or an invisible character in a word.
 - A bundle crosses a sheet's edge as one arrow, unless only some of its parts cross or match. Then each part that crosses is drawn by itself.
 - A line is named where it starts, and again where a bundle changes its name or a difference is marked. An output that only runs straight to the edge is named there.
-- A sheet grows to fit its boxes and its notes, and a word is never split. There's no limit on steps, but a sheet's number has to fit in a file's name, which allows about 120 levels, or fewer with long positions.
+- A sheet grows to fit its boxes and its notes, and a word is never split.
 
 ### The folder
 - A file counts as a sheet if it has a sheet's name, and the SVG description of the whole picture is "Drawn by Four Sided Process Sheets". A picture with a sheet inside it doesn't count, and nor does a link.
@@ -57,4 +57,3 @@
 - `--only` checks the list first, and then its number. A missing folder is made, and gets just the area's sheets.
 - The heading that `--only` compares is the one drawn on the sheet, and not the SVG title.
 - A sheet above the area is edited too far if it's cut short, or if the box on the way is there twice, or has lost its id, its class or its words. Where that box's arrows count, so is one on which any line has lost its tooltip or a label, and where its marks count, one whose notes don't add up to the count on the box. Rings aren't looked at.
-- A write that fails may leave only some of the sheets.

@@ -18,7 +18,21 @@ expect_text() {
   grep -qF -- "$2" "$1" || { echo "expected '$2' in $1, but got: $(cat "$1")"; exit 1; }
 }
 
-example=$(dirname "$0")/../examples/pump.txt
+project=$(dirname "$0")/..
+
+# README.md begins with a list, the commands that draw it, and what they print.
+readme_block() {
+  awk -v wanted="$1" '
+    /^    / { if (!inside) block++; if (block == wanted) print substr($0, 5) }
+    { inside = /^    / }' "$project/README.md"
+}
+mkdir examples
+readme_block 1 > examples/small.txt
+diff "$project/examples/small.txt" examples/small.txt
+expect_exit 1 "$PROGRAM" $(readme_block 2 | sed -n 's|^tmp/main ||p')
+readme_block 3 | diff - out
+
+example=$project/examples/pump.txt
 expect_exit 1 "$PROGRAM" draw "$example" -o pump
 cat > expected <<'END'
 D1 (line 19): The equipment "X-ray station" on detail sheet A2 isn't on its box.
